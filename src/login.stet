@@ -1,0 +1,19 @@
+// Comparing numbers when a wholesaler logs in.
+import ./endings { Ending }
+import ./messages { NextNumber }
+import ./state { Session, State }
+
+// Where a wholesaler says that it has got to: the next number that it will send, and the next that
+// it expects.
+pub data Position { next_out: NextNumber, next_in: NextNumber }
+
+// Either side may have missed messages, but neither may have forgotten any that it sent.
+pub fn log_in(edit state: State, wholesaler: Str, theirs: Position) -> Session {
+  var session = state.session(wholesaler)
+  if theirs.next_out < session.next_in { fail Ending.too_low(session.next_in) }
+  if theirs.next_in > session.next_out { fail Ending.too_high(session.next_out) }
+
+  session.logins += 1
+  state.sessions.put(wholesaler, session)
+  session
+}

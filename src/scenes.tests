@@ -1,0 +1,26 @@
+// Helpers for the tests that run the real main on a simulated network, disk and clock.
+import server/scenarios { connect_to, write_bytes }
+import ./main
+
+// The wholesalers are ann and bo.
+pub fn with_server(scene: fn()) {
+  settings = ["--listen", "127.0.0.1:8090", "WHOLESALERS=ann:{token("ann")},bo:{token("bo")}"]
+  scenarios.run(main.main, settings: settings, scene)
+}
+
+pub fn token(name: Str) -> Text { "{name}-0123456789abcdef" }
+
+// Sends lines on the named connection, and returns those that come back. If the server closes the
+// connection, they end with "(closed)".
+pub fn send(connection: Str, lines: [Str]) -> List<Text> {
+  reply = write_bytes(connection, lines.map(line => "{line}\n").join(""), 1s)
+  var received: List<Text> = reply.bytes().utf8_lossy().lines().map(line => "{line}")
+  if reply.is_closed() { received.push("(closed)") }
+  received
+}
+
+// Drops the wholesaler's connection, if it has one, and logs in on a new one.
+pub fn log_in(name: Str, next_out: Int, next_in: Int) -> List<Text> {
+  connect_to(name, 8090)
+  send(name, ["LOGIN {token(name)} {next_out} {next_in}"])
+}
