@@ -1,6 +1,7 @@
 // What all connections have in common: their limits, signing in and saying goodbye.
 import error
 import net
+import tasks
 import server/auth_throttle
 import server/config
 import server/listener { Connection }
@@ -8,7 +9,7 @@ import ./endings { Ending }
 
 pub const max_line_size = 2_048
 
-pub const options: listener.Options = listener.Options {
+const options: listener.Options = listener.Options {
   request_read_timeout: 30s,
   shutdown_timeout: 4s,
   files_per_connection: 0,
@@ -23,11 +24,23 @@ pub fn authenticate(connection: Connection, token: Str, tokens: config.Tokens) -
   }
 }
 
-// Runs a conversation, and tells the client why it ended.
-pub fn converse(
-  edit connection: Connection,
-  talk: fn(edit Connection) fails Ending | error.Error | listener.EndReason,
-) {
+// A conversation with one client, which goes on until it fails with the reason for ending.
+pub type Talk = concurrent fn(edit Connection) fails Ending | error.Error | listener.EndReason
+
+// Serves one kind of client until the server shuts down.
+pub fn serve(clients: Literal, address: net.Address, talk: Talk) {
+  has_listened = listener.serve(
+    address.host,
+    address.port,
+    options,
+    port => Console.line("{clients}: listening on {address.line_with_port(port)}"),
+    connection => converse(edit connection, talk),
+    send_goodbye,
+  )
+  if not has_listened { tasks.quit(1) }
+}
+
+fn converse(edit connection: Connection, talk: Talk) {
   talk(edit connection) catch e {
     match e {
       Ending(ending) => connection.send(ending.line())
@@ -41,7 +54,7 @@ pub fn converse(
 }
 
 // The listener calls this when it ends a connection itself.
-pub fn send_goodbye(socket: net.Conn, reason: listener.EndReason) {
+fn send_goodbye(socket: net.Conn, reason: listener.EndReason) {
   ending: Ending = match reason {
     :full => :busy
     :idle => :silent

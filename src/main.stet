@@ -1,4 +1,4 @@
-// flowers --listen HOST:PORT
+// flowers --listen HOST:PORT --office HOST:PORT
 //
 // Keeps a numbered trading session with each wholesaler. README.md has the protocol and the
 // settings.
@@ -7,33 +7,40 @@ import net
 import system
 import tasks
 import server/config
-import server/listener
 import server/saved_state
-import ./connections
+import server/saved_state_disk
+import ./connections { serve }
+import ./office
 import ./state { database }
 import ./wholesaler
 
 data Options is cli.Cli {
   listen: net.Address,  // where wholesalers connect
+  office: net.Address,  // where the office connects
 }
 
 // The exit code is 2 for a bad setting, 3 if the data is in use, 4 if it's damaged, and 1 for any
 // other failure.
 fn main() {
   system.private_file_modes()  // so that this machine's other users can't read what it saves
-  Options { listen: address } = cli.read<Options>("flowers")
-  tokens = config.tokens_from_env("WHOLESALERS")
-  with saved_state.Store = database.open() {
+  options = cli.read<Options>("flowers")
+  wholesaler_tokens = config.tokens_from_env("WHOLESALERS")
+  office_token = config.token_from_env("OFFICE_TOKEN", "office")
+  if wholesaler_tokens.overlaps(office_token) {
+    fail config.exit_error(2, "a wholesaler has the office's token")
+  }
+
+  names = wholesaler_tokens.names()
+  with saved_state.Store = saved_state_disk.open(database) {
     database.upkeep().run(() => {
-      has_listened = listener.serve(
-        address.host,
-        address.port,
-        connections.options,
-        port => Console.line("wholesalers: listening on {address.line_with_port(port)}"),
-        connection => connections.converse(edit connection, it => wholesaler.talk(edit it, tokens)),
-        connections.send_goodbye,
+      _ = tasks.all(
+        () => serve(
+          "wholesalers",
+          options.listen,
+          it => wholesaler.talk(edit it, wholesaler_tokens),
+        ),
+        () => serve("office", options.office, it => office.talk(edit it, office_token, names)),
       )
-      if not has_listened { tasks.quit(1) }
     })
   }
 }

@@ -1,5 +1,5 @@
 // Starting, stopping and signing in.
-import server/scenarios { checkpoint, send_sigterm }
+import server/scenarios { checkpoint, connect_to, send_sigterm }
 import ./scenes { log_in, send, token, with_server }
 
 with scenarios
@@ -16,6 +16,23 @@ test "a connection has to begin with a login that has a valid token" {
     expect log_in("eve", 1, 1) == ["BYE denied", "(closed)"]
     expect send("a", ["HELLO", "LOGIN {token("ann")} 1 1"]) == ["BYE malformed", "(closed)"]
     expect send("b", ["x".repeat(2_049)]) == ["BYE too-long", "(closed)"]
+  })
+}
+
+test "a token only works at its own port" {
+  with_server(() => {
+    expect log_in("office", 1, 1) == ["BYE denied", "(closed)"]
+    connect_to("ann", 7001)
+    expect send("ann", ["LOGIN {token("ann")}"]) == ["BYE denied", "(closed)"]
+  })
+}
+
+test "the server doesn't start if a wholesaler has the office's token" {
+  with_server(() => {
+    send_sigterm()
+    since = checkpoint()
+    scenarios.start(["OFFICE_TOKEN={token("ann")}"])
+    expect since.exit_codes() == [2]
   })
 }
 

@@ -1,10 +1,32 @@
 // What the two sides of a session send each other. Each limit is part of a type, so it's checked
 // once, where a value is read from a connection or from the disk.
+import time
 
 pub const max_number = 1_000_000_000_000_000
+pub const max_details_size = 1_000
 
 // Each side of a session numbers its own messages from 1.
 pub type Number = Int where 1 <= it <= max_number
 
 // The number that comes next, which is past the end once they've all been used.
 pub type NextNumber = Int where 1 <= it <= max_number + 1
+
+// What's being traded, which the server passes on without interpreting it.
+pub type Details = Text where is_details(it)
+
+fn is_details(text: Str) -> Bool {
+  1 <= text.size <= max_details_size and not text.chars.any(char => char.is_unsafe_to_print())
+}
+
+pub type Message =
+  | offer(expires: Moment, details: Details)
+  | order(details: Details)
+  | confirmation(order: Number, details: Details)  // `order` is the other side's number for it.
+
+pub fn Message.words(self) -> Text {
+  match self {
+    :offer(expires, details) => "OFFER {time.format(expires)} {details}"
+    :order(details) => "ORDER {details}"
+    :confirmation(order, details) => "CONFIRM {order} {details}"
+  }
+}

@@ -1,13 +1,54 @@
-// Parses the lines that clients send. README.md lists them.
+// Parses the lines that clients send. README.md lists them. Each parser returns none for a line
+// that's malformed.
+import time
 import ./login { Position }
-import ./messages { NextNumber }
+import ./messages { Details, Message, NextNumber, Number }
+import ./outgoing { SendKey }
+
+// ## From a wholesaler
 
 pub data Login { token: Text, position: Position }
 
 pub fn parse_login(line: [u8]) -> Login? {
-  ["LOGIN", token, next_out, next_in] = (try line.utf8()).split(' ').list()[..] else return none
+  ["LOGIN", token, next_out, next_in] = (try split(line))[..] else return none
   position = Position { next_out: try parse_next(next_out), next_in: try parse_next(next_in) }
   Login { token, position }
 }
 
+// ## From the office
+
+pub type Command = send(wholesaler: Text, key: SendKey, message: Message) | logout
+
+// Returns the token.
+pub fn parse_office_login(line: [u8]) -> Text? {
+  ["LOGIN", token] = (try split(line))[..] else return none
+  token
+}
+
+pub fn parse_command(line: [u8]) -> Command? {
+  words = try split(line)
+  match words[..] {
+    ["SEND", wholesaler, key, ..] =>
+      :send(wholesaler, try SendKey.of(key), try parse_message(words[3..]))
+    ["LOGOUT"] => :logout
+    else => none
+  }
+}
+
+// ## Parts of a line
+
+// Empty words are kept, so joining the words of a message's details gives them back exactly.
+fn split(line: [u8]) -> List<Str>? { (try line.utf8()).split(' ').list() }
+
+fn parse_message(words: [Str]) -> Message? {
+  match words {
+    ["OFFER", expires, ..] => :offer(try time.parse(expires), try parse_details(words[2..]))
+    ["ORDER", ..] => :order(try parse_details(words[1..]))
+    ["CONFIRM", order, ..] => :confirmation(try parse_number(order), try parse_details(words[2..]))
+    else => none
+  }
+}
+
+fn parse_details(words: [Str]) -> Details? { Details.of(words.join(" ")) }
+fn parse_number(word: Str) -> Number? { Number.of(try word.parse_digits(10)) }
 fn parse_next(word: Str) -> NextNumber? { NextNumber.of(try word.parse_digits(10)) }

@@ -4,7 +4,14 @@ import ./main
 
 // The wholesalers are ann and bo.
 pub fn with_server(scene: fn()) {
-  settings = ["--listen", "127.0.0.1:8090", "WHOLESALERS=ann:{token("ann")},bo:{token("bo")}"]
+  settings = [
+    "--listen",
+    "127.0.0.1:8090",
+    "--office",
+    "127.0.0.1:7001",
+    "WHOLESALERS=ann:{token("ann")},bo:{token("bo")}",
+    "OFFICE_TOKEN={token("office")}",
+  ]
   scenarios.run(main.main, settings: settings, scene)
 }
 
@@ -23,4 +30,9 @@ pub fn send(connection: Str, lines: [Str]) -> List<Text> {
 pub fn log_in(name: Str, next_out: Int, next_in: Int) -> List<Text> {
   connect_to(name, 8090)
   send(name, ["LOGIN {token(name)} {next_out} {next_in}"])
+}
+
+pub fn log_in_office(connection: Str = "office") {
+  connect_to(connection, 7001)
+  expect send(connection, ["LOGIN {token("office")}"]) == ["WELCOME"]
 }

@@ -1,0 +1,29 @@
+// Numbering and journaling the messages that the office sends. That doesn't depend on whether the
+// wholesaler is connected.
+import ./messages { Message, Number }
+import ./state { State }
+
+// The office's own name for a message, which makes it safe to send again after a lost reply.
+pub type SendKey = Text where 1 <= it.size <= 64
+
+pub table Refusal    | word: Str {
+  unknown_wholesaler | "unknown-wholesaler"
+  key_reused         | "key-reused"
+  out_of_numbers     | "out-of-numbers"
+}
+
+// Returns the message's number, which is the one that it got before if this is a retry.
+pub fn post(edit state: State, wholesaler: Str, key: SendKey, message: Message) -> Number {
+  if state.sent_keys.get((wholesaler, key)) is some(earlier) {
+    if state.sent.get((wholesaler, earlier)) != some(message) { fail Refusal.key_reused }
+    return earlier
+  }
+
+  var session = state.session(wholesaler)
+  number = Number.of(session.next_out) else fail Refusal.out_of_numbers
+  session.next_out = number + 1
+  state.sessions.put(wholesaler, session)
+  state.sent.insert((wholesaler, number), message)
+  state.sent_keys.insert((wholesaler, key), number)
+  number
+}
