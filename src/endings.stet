@@ -7,6 +7,7 @@ pub type Ending =
   | denied
   | too_low(expected: NextNumber)  // The wholesaler has gone back to a number that it has used.
   | too_high(next: NextNumber)     // It speaks of a message that the server hasn't sent.
+  | replaced                       // It has logged in on another connection.
   | too_long
   | silent
   | busy
@@ -20,6 +21,7 @@ pub fn Ending.line(self) -> Text {
     :denied => "BYE denied\n"
     :too_low(expected) => "BYE too-low {expected}\n"
     :too_high(next) => "BYE too-high {next}\n"
+    :replaced => "BYE replaced\n"
     :too_long => "BYE too-long\n"
     :silent => "BYE silent\n"
     :busy => "BYE busy\n"

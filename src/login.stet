@@ -7,13 +7,23 @@ import ./state { Session, State }
 // it expects.
 pub data Position { next_out: NextNumber, next_in: NextNumber }
 
+// Stands for one login. It's only good until the wholesaler's next, since the server may not have
+// noticed that the earlier connection dropped.
+pub type Ticket { pub readonly wholesaler: Text, login: Int }
+
+pub fn Ticket.session(self, state: State) -> Session {
+  session = state.session(@wholesaler)
+  if session.logins != @login { fail Ending.replaced }
+  session
+}
+
 // Either side may have missed messages, but neither may have forgotten any that it sent.
-pub fn log_in(edit state: State, wholesaler: Str, theirs: Position) -> Session {
+pub fn log_in(edit state: State, wholesaler: Str, theirs: Position) -> (Ticket, Session) {
   var session = state.session(wholesaler)
   if theirs.next_out < session.next_in { fail Ending.too_low(session.next_in) }
   if theirs.next_in > session.next_out { fail Ending.too_high(session.next_out) }
 
   session.logins += 1
   state.sessions.put(wholesaler, session)
-  session
+  (Ticket { wholesaler, login: session.logins }, session)
 }

@@ -11,6 +11,9 @@ pub type Number = Int where 1 <= it <= max_number
 // The number that comes next, which is past the end once they've all been used.
 pub type NextNumber = Int where 1 <= it <= max_number + 1
 
+// A range of numbers, which includes both ends.
+pub data Span { first: Number, last: Number } where first <= last
+
 // What's being traded, which the server passes on without interpreting it.
 pub type Details = Text where is_details(it)
 
@@ -28,5 +31,27 @@ pub fn Message.words(self) -> Text {
     :offer(expires, details) => "OFFER {time.format(expires)} {details}"
     :order(details) => "ORDER {details}"
     :confirmation(order, details) => "CONFIRM {order} {details}"
+  }
+}
+
+pub table Mark | word: Str {
+  new          | "NEW"
+  repeat       | "REPEAT"
+}
+
+// A line that uses up numbers. A gap stands for offers that have expired.
+pub type Frame = message(mark: Mark, number: Number, message: Message) | gap(span: Span)
+
+pub fn Frame.span(self) -> Span {
+  match self {
+    :message(_, number, _) => Span { first: number, last: number }
+    :gap(span) => span
+  }
+}
+
+pub fn Frame.line(self) -> Text {
+  match self {
+    :message(mark, number, message) => "{mark.word} {number} {message.words()}\n"
+    :gap(span) => "GAP {span.first} {span.last}\n"
   }
 }

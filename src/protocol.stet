@@ -2,7 +2,7 @@
 // that's malformed.
 import time
 import ./login { Position }
-import ./messages { Details, Message, NextNumber, Number }
+import ./messages { Details, Message, NextNumber, Number, Span }
 import ./outgoing { SendKey }
 
 // ## From a wholesaler
@@ -13,6 +13,17 @@ pub fn parse_login(line: [u8]) -> Login? {
   ["LOGIN", token, next_out, next_in] = (try split(line))[..] else return none
   position = Position { next_out: try parse_next(next_out), next_in: try parse_next(next_in) }
   Login { token, position }
+}
+
+pub type Request = resend(Span) | logout
+
+pub fn parse_request(line: [u8]) -> Request? {
+  words = try split(line)
+  match words[..] {
+    ["RESEND", first, last] => :resend(try parse_span(first, last))
+    ["LOGOUT"] => :logout
+    else => none
+  }
 }
 
 // ## From the office
@@ -47,6 +58,12 @@ fn parse_message(words: [Str]) -> Message? {
     ["CONFIRM", order, ..] => :confirmation(try parse_number(order), try parse_details(words[2..]))
     else => none
   }
+}
+
+fn parse_span(first_word: Str, last_word: Str) -> Span? {
+  first = try parse_number(first_word)
+  last = try parse_number(last_word)
+  if first <= last { Span { first, last } } else { none }
 }
 
 fn parse_details(words: [Str]) -> Details? { Details.of(words.join(" ")) }

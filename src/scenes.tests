@@ -1,4 +1,5 @@
 // Helpers for the tests that run the real main on a simulated network, disk and clock.
+import time
 import server/scenarios { connect_to, write_bytes }
 import ./main
 
@@ -35,4 +36,15 @@ pub fn log_in(name: Str, next_out: Int, next_in: Int) -> List<Text> {
 pub fn log_in_office(connection: Str = "office") {
   connect_to(connection, 7001)
   expect send(connection, ["LOGIN {token("office")}"]) == ["WELCOME"]
+}
+
+// Has the office send a message, under a key that's used for no other.
+pub fn post(wholesaler: Str, message: Str) {
+  reply = send("office", ["SEND {wholesaler} {scenarios.checkpoint().at} {message}"])
+  expect reply[0].starts_with("SENT ")
+}
+
+// The words of an offer that expires this long from now.
+pub fn offer(life: Duration, details: Str) -> Text {
+  "OFFER {time.format(Moment.from_ms(scenarios.checkpoint().at) + life)} {details}"
 }

@@ -1,24 +1,116 @@
-// Handles a wholesaler's connection.
+// Handles a wholesaler's connection. It takes turns at sending and receiving, so that a long resend
+// in one direction doesn't hold up the other.
 import server/config
 import server/listener { Connection }
 import server/rules
+import server/store
 import ./connections { max_line_size }
 import ./endings { Ending }
-import ./login
-import ./protocol
+import ./login { Ticket }
+import ./messages { Mark, NextNumber, Span }
+import ./protocol { Request }
+import ./replay
 import ./state { database }
 
+const page_size = 256  // How many numbers are sent in one turn.
+const max_waiting_resends = 10_000
+
+// How much a wholesaler can write while it isn't reading what it's sent.
+const max_unread_input = 8 << 20
+
+// What the server knows about one connection. None of it has to be saved, since the next login
+// compares numbers again.
+type Link {
+  ticket: Ticket,
+  // The wholesaler has been told of all lower numbers, so those can only be sent as repeats.
+  next_new: NextNumber,
+  resends: Deque<Span> = Deque(),
+}
+
 pub fn talk(edit connection: Connection, tokens: config.Tokens) {
+  var link = log_in(edit connection, tokens)
+  loop {
+    // Resends go first, or the wholesaler would have to hold the new messages until they were done.
+    if link.resends.is_empty() {
+      link.send_new(edit connection)
+    } else {
+      link.resend(edit connection)
+    }
+
+    line = link.next_line(edit connection) else continue
+    link.handle(edit connection, protocol.parse_request(line) else fail Ending.malformed)
+  }
+}
+
+fn log_in(edit connection: Connection, tokens: config.Tokens) -> Link {
   connection.mark_idle()
   request = protocol.parse_login(connection.read_line(max_line_size)) else fail Ending.malformed
   name = connections.authenticate(connection, request.token, tokens)
-  session = database.change(rules.no_caller(), (state, _) => {
+  (ticket, session) = database.change(rules.no_caller(), (state, _) => {
     login.log_in(edit state, name, request.position)
   })
 
-  connection.send("WELCOME {session.next_out} {session.next_in}\n")
+  send(edit connection, "WELCOME {session.next_out} {session.next_in}\n")
+  Link { ticket, next_new: session.next_out }
+}
+
+// ## Receiving
+
+// Waits for a line, but returns none as soon as there may be something to send.
+fn Link.next_line(self, edit connection: Connection) -> List<u8>? {
+  news = database.watch(state => {
+    session = @ticket.session(state) catch _ { return true }
+    session.next_out > @next_new
+  })
 
   connection.mark_idle()
-  if connection.read_line(max_line_size) == "LOGOUT" { fail Ending.logout }
-  fail Ending.malformed
+  connection.read_line_or(max_line_size, news.key, () => news.is_due() or not @resends.is_empty())
+}
+
+fn Link.handle(edit self, edit connection: Connection, request: Request) {
+  match request {
+    :resend(span) => {
+      if span.last >= @next_new { fail Ending.too_high(@next_new) }
+      if @resends.size >= max_waiting_resends { fail Ending.busy }
+      @resends.push_back(span)
+    }
+    :logout => {
+      while not @resends.is_empty() { @resend(edit connection) }
+      fail Ending.logout
+    }
+  }
+}
+
+// ## Sending
+
+// Sends a page of what the office has posted since the login, if there's any left.
+fn Link.send_new(edit self, edit connection: Connection) {
+  next_out = @ticket.session(database.state()).next_out
+  if @next_new == next_out { return }
+  @next_new = @send_page(edit connection, Span { first: @next_new, last: next_out - 1 }, :new)
+}
+
+// Sends a page of the oldest resend that's waiting.
+fn Link.resend(edit self, edit connection: Connection) {
+  span = @resends.pop_front() else return
+  next = @send_page(edit connection, span, :repeat)
+  if next <= span.last { @resends.push_front(Span { first: next, last: span.last }) }
+}
+
+// Sends the start of the span, and returns the first number that it didn't reach.
+fn Link.send_page(self, edit connection: Connection, span: Span, mark: Mark) -> NextNumber {
+  page = Span { first: span.first, last: min(span.last, span.first + page_size - 1) }
+  now = Clock.now()
+  frames = store.read_state(database.state(), state => {
+    _ = @ticket.session(state)
+    replay.frames(state.sent, @ticket.wholesaler, page, mark, now)
+  })
+
+  send(edit connection, frames.map(frame => frame.line()).join(""))
+  page.last + 1
+}
+
+// With a plain send, two sides that both resend before they read would wait for each other.
+fn send(edit connection: Connection, lines: Str) {
+  connection.send_while_reading(lines, max_unread_input)
 }
