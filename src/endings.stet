@@ -1,5 +1,5 @@
 // Why the server ends a connection, and the line that tells the client.
-import ./messages { NextNumber }
+import ./messages { NextNumber, Number }
 
 pub type Ending =
   | logout
@@ -8,6 +8,8 @@ pub type Ending =
   | too_low(expected: NextNumber)  // The wholesaler has gone back to a number that it has used.
   | too_high(next: NextNumber)     // It speaks of a message that the server hasn't sent.
   | replaced                       // It has logged in on another connection.
+  | conflict(number: Number)       // Its repeat isn't what came under that number before.
+  | too_far_ahead                  // There's no room for more early arrivals.
   | too_long
   | silent
   | busy
@@ -22,6 +24,8 @@ pub fn Ending.line(self) -> Text {
     :too_low(expected) => "BYE too-low {expected}\n"
     :too_high(next) => "BYE too-high {next}\n"
     :replaced => "BYE replaced\n"
+    :conflict(number) => "BYE conflict {number}\n"
+    :too_far_ahead => "BYE too-far-ahead\n"
     :too_long => "BYE too-long\n"
     :silent => "BYE silent\n"
     :busy => "BYE busy\n"

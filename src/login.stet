@@ -20,7 +20,7 @@ pub fn Ticket.session(self, state: State) -> Session {
 // Either side may have missed messages, but neither may have forgotten any that it sent.
 pub fn log_in(edit state: State, wholesaler: Str, theirs: Position) -> (Ticket, Session) {
   var session = state.session(wholesaler)
-  if theirs.next_out < session.next_in { fail Ending.too_low(session.next_in) }
+  if theirs.next_out < session.arrivals.end { fail Ending.too_low(session.arrivals.end) }
   if theirs.next_in > session.next_out { fail Ending.too_high(session.next_out) }
 
   session.logins += 1

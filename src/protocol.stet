@@ -2,7 +2,7 @@
 // that's malformed.
 import time
 import ./login { Position }
-import ./messages { Details, Message, NextNumber, Number, Span }
+import ./messages { Details, Frame, Message, NextNumber, Number, Span }
 import ./outgoing { SendKey }
 
 // ## From a wholesaler
@@ -15,11 +15,16 @@ pub fn parse_login(line: [u8]) -> Login? {
   Login { token, position }
 }
 
-pub type Request = resend(Span) | logout
+pub type Request = frame(Frame) | resend(Span) | logout
 
 pub fn parse_request(line: [u8]) -> Request? {
   words = try split(line)
   match words[..] {
+    ["NEW", number, ..] =>
+      :frame(:message(:new, try parse_number(number), try parse_message(words[2..])))
+    ["REPEAT", number, ..] =>
+      :frame(:message(:repeat, try parse_number(number), try parse_message(words[2..])))
+    ["GAP", first, last] => :frame(:gap(try parse_span(first, last)))
     ["RESEND", first, last] => :resend(try parse_span(first, last))
     ["LOGOUT"] => :logout
     else => none

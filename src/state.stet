@@ -1,19 +1,32 @@
 // The stored data, and the rules that every change to it has to follow.
 import server/saved_state
 import server/store
+import ./arrivals { Arrivals }
 import ./messages { Message, NextNumber, Number }
 
 // A wholesaler's session, which outlives its connections.
-pub data Session { logins: Int = 0, next_out: NextNumber = 1, next_in: NextNumber = 1 }
+pub data Session {
+  logins: Int = 0,
+  next_out: NextNumber = 1,
+  arrivals: Arrivals = Arrivals(),
+  held: Size = 0,  // How many messages have come early, and are waiting for a lower number.
+}
 
 // One direction of every session, by wholesaler and number.
 pub type Journal = store.Table<(Text, Int), Message, store.OnDisk>
+
+// A place in the office's queue, which refers to a received message.
+pub data Entry { wholesaler: Text, number: Int }
 
 pub type State {
   pub sessions: store.Table<Text, Session> = store.Table(),
   pub sent: Journal = store.Table(),
   // The number of each sent message, by wholesaler and the key that the office gave it.
   pub sent_keys: store.Table<(Text, Text), Number, store.OnDisk> = store.Table(),
+  // This is also the buffer for early arrivals, which are journaled but not yet queued.
+  pub received: Journal = store.Table(),
+  // All that has ever been queued, by an id that counts from 1.
+  pub queue: store.Table<Int, Entry, store.OnDisk> = store.Table(),
 }
 
 pub State is store.Tables
@@ -22,18 +35,56 @@ pub const database = saved_state.Database<State>.new()
 
 pub fn State.session(self, wholesaler: Str) -> Session { @sessions.get(wholesaler) else Session {} }
 
+// The lowest number that the server hasn't had from this wholesaler.
+pub fn State.next_in(self, wholesaler: Str) -> NextNumber { @session(wholesaler).arrivals.next() }
+
 pub State is saved_state.Stored {
   // This runs after every change, and nothing is saved if a rule is broken.
   fn rules(before: State, after: State, edit tx: saved_state.Tx) {
     numbers_rise = after.sessions.all_changes(before.sessions, (wholesaler, _, _) => {
-      was = before.session(wholesaler)
-      now = after.session(wholesaler)
-      now.next_out >= was.next_out and now.next_in >= was.next_in
+      after.session(wholesaler).next_out >= before.session(wholesaler).next_out
+        and after.next_in(wholesaler) >= before.next_in(wholesaler)
     })
 
     tx.guard_rule("a session's numbers never go back", numbers_rise)
 
-    journal_is_fixed = after.sent.all_old_rows(before.sent, _ => false)
-    tx.guard_rule("a journaled message is never changed or removed", journal_is_fixed)
+    history_is_fixed = after.sent.all_old_rows(before.sent, _ => false)
+      and after.received.all_old_rows(before.received, _ => false)
+      and after.queue.all_old_rows(before.queue, _ => false)
+    tx.guard_rule("what's journaled or queued is never changed or removed", history_is_fixed)
+
+    // Between them, the next three keep each wholesaler's part of the queue equal to its journal,
+    // up to the first number that's missing.
+    is_in_time = after.received.all_changes(before.received, ((wholesaler, number), _, _) => {
+      number >= before.next_in(wholesaler)
+    })
+
+    tx.guard_rule("no message is journaled after its turn has passed", is_in_time)
+
+    is_in_turn = after.queue.all_new_values(
+      before.queue,
+      entry => entry,
+      entry => {
+        before.next_in(entry.wholesaler) <= entry.number < after.next_in(entry.wholesaler)
+      },
+    )
+    tx.guard_rule("a message is only queued as its turn comes", is_in_turn)
+
+    all_are_queued = after.sessions.all_changes(before.sessions, (wholesaler, _, _) => {
+      queues_what_fell_due(before, after, wholesaler)
+    })
+
+    tx.guard_rule("the messages whose turn has come are queued once, in order", all_are_queued)
   }
+}
+
+fn queues_what_fell_due(before: State, after: State, wholesaler: Text) -> Bool {
+  queued = after.queue.all()
+    .after(before.queue.size())
+    .values()
+    .filter(entry => entry.wholesaler == wholesaler)
+  due = after.received.all()
+    .from((wholesaler, before.next_in(wholesaler)))
+    .before((wholesaler, after.next_in(wholesaler)))
+  queued.map(entry => entry.number) == due.keys().map(key => key.1)
 }

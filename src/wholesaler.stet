@@ -6,13 +6,15 @@ import server/rules
 import server/store
 import ./connections { max_line_size }
 import ./endings { Ending }
+import ./incoming
 import ./login { Ticket }
-import ./messages { Mark, NextNumber, Span }
+import ./messages { Frame, Mark, NextNumber, Span }
 import ./protocol { Request }
 import ./replay
 import ./state { database }
 
-const page_size = 256  // How many numbers are sent in one turn.
+const page_size = 256   // How many numbers are sent in one turn.
+const batch_size = 256  // How many frames are received in one turn.
 const max_waiting_resends = 10_000
 
 // How much a wholesaler can write while it isn't reading what it's sent.
@@ -50,7 +52,7 @@ fn log_in(edit connection: Connection, tokens: config.Tokens) -> Link {
     login.log_in(edit state, name, request.position)
   })
 
-  send(edit connection, "WELCOME {session.next_out} {session.next_in}\n")
+  send(edit connection, "WELCOME {session.next_out} {session.arrivals.next()}\n")
   Link { ticket, next_new: session.next_out }
 }
 
@@ -69,6 +71,7 @@ fn Link.next_line(self, edit connection: Connection) -> List<u8>? {
 
 fn Link.handle(edit self, edit connection: Connection, request: Request) {
   match request {
+    :frame(frame) => @receive(read_batch(edit connection, frame))
     :resend(span) => {
       if span.last >= @next_new { fail Ending.too_high(@next_new) }
       if @resends.size >= max_waiting_resends { fail Ending.busy }
@@ -79,6 +82,30 @@ fn Link.handle(edit self, edit connection: Connection, request: Request) {
       fail Ending.logout
     }
   }
+}
+
+// Adds the frames that have already arrived behind the first, so that they share a write to disk.
+fn read_batch(edit connection: Connection, first: Frame) -> List<Frame> {
+  var frames: List<Frame> = [first]
+  while frames.size < batch_size {
+    size = connection.buffered().first_items(max_line_size).find('\n') else break
+    line = connection.buffered()[..size]
+    some(:frame(frame)) = protocol.parse_request(line.strip_suffix("\r") else line) else break
+    frames.push(frame)
+    connection.skip(size + 1)
+  }
+
+  frames
+}
+
+fn Link.receive(self, frames: [Frame]) {
+  // The ending comes out as a result, since a failure would discard the good frames before it.
+  ending = database.change(rules.no_caller(), (state, _) => {
+    _ = @ticket.session(state)
+    incoming.receive_all(edit state, @ticket.wholesaler, frames)
+  })
+
+  if ending is some(reason) { fail reason }
 }
 
 // ## Sending
