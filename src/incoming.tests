@@ -8,7 +8,7 @@ fn gap(first: Int, last: Int) -> Frame { :gap(Span { first, last }) }
 
 // Returns the numbers that reach the queue, and what ends the session.
 fn outcome(frames: [Frame]) -> (List<Int>, Ending?) {
-  var state = State {}
+  var state = State()
   ending = receive_all(edit state, "ann", frames)
   (state.queue.all().values().map(entry => entry.number), ending)
 }

@@ -2,11 +2,13 @@
 import server/config
 import server/listener { Connection }
 import server/rules
+import server/store
 import ./connections { max_line_size }
 import ./endings { Ending }
-import ./messages { Message }
-import ./outgoing { Refusal, SendKey }
-import ./protocol
+import ./office_queue
+import ./outgoing { SendKey }
+import ./protocol { Command }
+import ./refusals { Refusal }
 import ./state { database }
 
 pub fn talk(edit connection: Connection, tokens: config.Tokens, wholesalers: [Text]) {
@@ -16,27 +18,53 @@ pub fn talk(edit connection: Connection, tokens: config.Tokens, wholesalers: [Te
   _ = connections.authenticate(connection, token, tokens)
   connection.send("WELCOME\n")
 
+  var last_shown = 0  // The id of the last item that this connection has fetched.
   loop {
     connection.mark_idle()  // A shutdown doesn't wait for a connection that is between commands.
     command = protocol.parse_command(connection.read_line(max_line_size)) else fail Ending.malformed
-    reply = match command {
-      :send(wholesaler, key, message) => send(
-        wholesalers, wholesaler, key, message,
-      ) catch Refusal(refusal) {
-        "REFUSED {refusal.word}\n"
-      }
-      :logout => fail Ending.logout
+    reply = run(edit connection, command, wholesalers, edit last_shown) catch Refusal(refusal) {
+      "REFUSED {refusal.word}\n"
     }
 
     connection.send(reply)
   }
 }
 
-fn send(wholesalers: [Text], wholesaler: Text, key: SendKey, message: Message) -> Text {
-  if not wholesalers.has(wholesaler) { fail Refusal.unknown_wholesaler }
-  number = database.change(rules.no_caller(), (state, _) => {
-    outgoing.post(edit state, wholesaler, key, message)
-  })
+fn run(
+  edit connection: Connection,
+  command: Command,
+  wholesalers: [Text],
+  edit last_shown: Int,
+) -> Text {
+  match command {
+    :send(wholesaler, key, message) => {
+      if not wholesalers.has(wholesaler) { fail Refusal.unknown_wholesaler }
+      number = database.change(rules.no_caller(), (state, _) => {
+        outgoing.post(edit state, wholesaler, key, message)
+      })
 
-  "SENT {number}\n"
+      "SENT {number}\n"
+    }
+    :fetch(wait) => {
+      wait_for_items(edit connection, 1s * wait)
+      items = store.read_state(database.state(), state => office_queue.fetch(state))
+      if items.last() is some(last) { last_shown = last.id }
+      "ITEMS {items.size}\n{items.map(item => item.line()).join("")}"
+    }
+    :acknowledge(id) => {
+      database.change(rules.no_caller(), (state, _) => {
+        office_queue.acknowledge(edit state, id, last_shown)
+      })
+
+      "ACKED {id}\n"
+    }
+    :logout => fail Ending.logout
+  }
+}
+
+// The office's next command ends the wait, and so does a shutdown.
+fn wait_for_items(edit connection: Connection, timeout: Duration) {
+  news = database.watch(state => office_queue.has_items(state))
+  connection.mark_idle()
+  _ = connection.wait_for_input_or(news.key, timeout, () => news.is_due())
 }

@@ -1,10 +1,10 @@
 import tasks
-import server/scenarios { power_loss, set_disk_fault, start }
-import ./scenes { log_in, log_in_office, with_server }
+import server/scenarios { power_loss, set_disk_fault, start, wait }
+import ./scenes { log_in, log_in_office, send, with_server }
 
 with scenarios
 
-fn ask(command: Str) -> List<Text> { scenes.send("office", [command]) }
+fn ask(command: Str) -> List<Text> { send("office", [command]) }
 
 test "each wholesaler's messages are numbered from 1, through a power failure" {
   with_server(() => {
@@ -46,9 +46,72 @@ test "desks that send at once get different numbers, unless they use the same ke
   with_server(() => {
     for desk in 0..3 { log_in_office("desk-{desk}") }
     replies = simulate(only: [], () => {
-      tasks.map_index(3, desk => scenes.send("desk-{desk}", ["SEND ann {desk % 2} ORDER x"])[0])
+      tasks.map_index(3, desk => send("desk-{desk}", ["SEND ann {desk % 2} ORDER x"])[0])
     })
 
     expect replies[..2].sorted() == ["SENT 1", "SENT 2"] and replies[2] == replies[0]
+  })
+}
+
+test "an item is shown until it's acknowledged, through a power failure" {
+  with_server(() => {
+    for name in ["ann", "bo"] { _ = log_in(name, 1, 1) }
+    _ = send("ann", ["NEW 2 ORDER lilies"])
+    _ = send("bo", ["NEW 1 ORDER tulips"])
+    _ = send("ann", ["REPEAT 1 ORDER roses"])
+
+    log_in_office()
+    items = ["1 bo 1 ORDER tulips", "2 ann 1 ORDER roses", "3 ann 2 ORDER lilies"]
+    for _ in 0..2 {
+      expect ask("FETCH 0") == ["ITEMS 3", items[0], items[1], items[2]]
+    }
+
+    expect ask("ACK 2") == ["ACKED 2"]
+
+    power_loss()
+    start([])
+    log_in_office()
+    expect ask("ACK 1") == ["ACKED 1"]
+    expect ask("FETCH 0") == ["ITEMS 1", items[2]]
+  })
+}
+
+test "the office can't acknowledge an item that it hasn't fetched" {
+  with_server(() => {
+    log_in_office()
+    _ = log_in("ann", 1, 1)
+    _ = send("ann", ["NEW 1 ORDER roses"])
+    _ = ask("FETCH 0")
+    _ = send("ann", ["NEW 2 ORDER lilies"])
+    expect ask("ACK 2") == ["REFUSED not-fetched"]
+    expect ask("FETCH 0")[0] == "ITEMS 2"
+  })
+}
+
+test "a fetch waits for an item, for as long as it was asked to" {
+  with_server(() => {
+    log_in_office()
+    _ = log_in("ann", 1, 1)
+    expect ask("FETCH 5") == []
+    wait(5s)
+    expect send("office", []) == ["ITEMS 0"]
+
+    expect ask("FETCH 60") == []
+    _ = send("ann", ["NEW 1 ORDER roses"])
+    expect send("office", []) == ["ITEMS 1", "1 ann 1 ORDER roses"]
+  })
+}
+
+test "the office can only confirm an order that has reached its queue" {
+  with_server(() => {
+    log_in_office()
+    _ = log_in("ann", 1, 1)
+    _ = send("ann", ["NEW 1 ORDER roses", "NEW 2 CONFIRM 1 buckets", "NEW 4 ORDER lilies"])
+    for number in 2..=4 {
+      expect ask("SEND ann a CONFIRM {number} ok") == ["REFUSED no-such-order"]
+    }
+
+    expect ask("SEND bo a CONFIRM 1 ok") == ["REFUSED no-such-order"]
+    expect ask("SEND ann a CONFIRM 1 ok") == ["SENT 1"]
   })
 }

@@ -33,7 +33,13 @@ pub fn parse_request(line: [u8]) -> Request? {
 
 // ## From the office
 
-pub type Command = send(wholesaler: Text, key: SendKey, message: Message) | logout
+pub type WaitSeconds = Int where 0 <= it <= 60
+
+pub type Command =
+  | send(wholesaler: Text, key: SendKey, message: Message)
+  | fetch(wait: WaitSeconds)
+  | acknowledge(id: Size)
+  | logout
 
 // Returns the token.
 pub fn parse_office_login(line: [u8]) -> Text? {
@@ -46,6 +52,8 @@ pub fn parse_command(line: [u8]) -> Command? {
   match words[..] {
     ["SEND", wholesaler, key, ..] =>
       :send(wholesaler, try SendKey.of(key), try parse_message(words[3..]))
+    ["FETCH", wait] => :fetch(try WaitSeconds.of(try wait.parse_digits(10)))
+    ["ACK", id] => :acknowledge(try Size.of(try id.parse_digits(10)))
     ["LOGOUT"] => :logout
     else => none
   }

@@ -1,7 +1,7 @@
 import ./state { State }
 
 fn resend(journaled: [Message], first: Int, last: Int, now_ms: Int) -> List<Text> {
-  var state = State {}
+  var state = State()
   for at, message in journaled { state.sent.put(("ann", at + 1), message) }
   frames(state.sent, "ann", Span { first, last }, :repeat, Moment.from_ms(now_ms))
     .map(frame => frame.line().words().list().first_items(3).join(" "))

@@ -27,16 +27,25 @@ pub type State {
   pub received: Journal = store.Table(),
   // All that has ever been queued, by an id that counts from 1.
   pub queue: store.Table<Int, Entry, store.OnDisk> = store.Table(),
+  // It has one row. If that were a plain field, each change to it would wake every connection.
+  progress: store.Table<Text, Size> = store.Table(),
 }
 
 pub State is store.Tables
 
 pub const database = saved_state.Database<State>.new()
 
+pub fn State.new() -> State { State {} }
+
 pub fn State.session(self, wholesaler: Str) -> Session { @sessions.get(wholesaler) else Session {} }
 
 // The lowest number that the server hasn't had from this wholesaler.
 pub fn State.next_in(self, wholesaler: Str) -> NextNumber { @session(wholesaler).arrivals.next() }
+
+// The office has acknowledged the queue's entries up to and including this id.
+pub fn State.acknowledged(self) -> Size { @progress.get("acknowledged") else 0 }
+
+pub fn State.set_acknowledged(edit self, id: Size) { @progress.put("acknowledged", id) }
 
 pub State is saved_state.Stored {
   // This runs after every change, and nothing is saved if a rule is broken.
@@ -75,6 +84,9 @@ pub State is saved_state.Stored {
     })
 
     tx.guard_rule("the messages whose turn has come are queued once, in order", all_are_queued)
+
+    is_in_queue = before.acknowledged() <= after.acknowledged() <= after.queue.size()
+    tx.guard_rule("acknowledgments only move forward, over what's been queued", is_in_queue)
   }
 }
 
