@@ -18,11 +18,14 @@ pub fn Ticket.session(self, state: State) -> Session {
 }
 
 // Either side may have missed messages, but neither may have forgotten any that it sent.
-pub fn log_in(edit state: State, wholesaler: Str, theirs: Position) -> (Ticket, Session) {
-  var session = state.session(wholesaler)
+pub fn compare(session: Session, theirs: Position) {
   if theirs.next_out < session.arrivals.end { fail Ending.too_low(session.arrivals.end) }
   if theirs.next_in > session.next_out { fail Ending.too_high(session.next_out) }
+}
 
+pub fn log_in(edit state: State, wholesaler: Str, theirs: Position) -> (Ticket, Session) {
+  var session = state.session(wholesaler)
+  compare(session, theirs)
   session.logins += 1
   state.sessions.put(wholesaler, session)
   (Ticket { wholesaler, login: session.logins }, session)

@@ -11,11 +11,10 @@ pub data Login { token: Text, position: Position }
 
 pub fn parse_login(line: [u8]) -> Login? {
   ["LOGIN", token, next_out, next_in] = (try split(line))[..] else return none
-  position = Position { next_out: try parse_next(next_out), next_in: try parse_next(next_in) }
-  Login { token, position }
+  Login { token, position: try parse_position(next_out, next_in) }
 }
 
-pub type Request = frame(Frame) | resend(Span) | logout
+pub type Request = frame(Frame) | resend(Span) | heartbeat(Position) | logout
 
 pub fn parse_request(line: [u8]) -> Request? {
   words = try split(line)
@@ -26,6 +25,7 @@ pub fn parse_request(line: [u8]) -> Request? {
       :frame(:message(:repeat, try parse_number(number), try parse_message(words[2..])))
     ["GAP", first, last] => :frame(:gap(try parse_span(first, last)))
     ["RESEND", first, last] => :resend(try parse_span(first, last))
+    ["HEARTBEAT", next_out, next_in] => :heartbeat(try parse_position(next_out, next_in))
     ["LOGOUT"] => :logout
     else => none
   }
@@ -71,6 +71,10 @@ fn parse_message(words: [Str]) -> Message? {
     ["CONFIRM", order, ..] => :confirmation(try parse_number(order), try parse_details(words[2..]))
     else => none
   }
+}
+
+fn parse_position(next_out: Str, next_in: Str) -> Position? {
+  Position { next_out: try parse_next(next_out), next_in: try parse_next(next_in) }
 }
 
 fn parse_span(first_word: Str, last_word: Str) -> Span? {

@@ -1,8 +1,10 @@
 // What the server does with the numbers that a wholesaler sends.
-import server/scenarios { power_loss, start }
-import ./scenes { log_in, send, with_server }
+import server/scenarios { power_loss, start, wait }
+import ./scenes { log_in, log_in_office, offer, post, send, with_server }
 
 with scenarios
+
+fn queued() -> List<Text> { copy send("office", ["FETCH 0"])[1..] }
 
 test "a low number without a repeat mark ends the session, and what came before it is kept" {
   with_server(() => {
@@ -25,5 +27,58 @@ test "a malformed line ends the session, and uses no number" {
     bad = each("NEW 2 ORDER", "NEW 0 ORDER b", "GAP 3 2", "RESEND 0 0", "")
     expect send("ann", ["NEW 1 ORDER a", bad, "NEW 2 ORDER b"]) == ["BYE malformed", "(closed)"]
     expect log_in("ann", 2, 1) == ["WELCOME 1 2"]
+  })
+}
+
+test "each hole is asked for once, as it opens" {
+  with_server(() => {
+    _ = log_in("ann", 1, 1)
+    expect send("ann", ["NEW 3 ORDER c"]) == ["RESEND 1 2"]
+    expect send("ann", ["NEW 4 ORDER d", "REPEAT 1 ORDER a"]) == []
+    expect send("ann", ["NEW 6 ORDER f", "GAP 8 9"]) == ["RESEND 5 5", "RESEND 7 7"]
+  })
+}
+
+test "both directions recover at once, and early arrivals outlast a restart" {
+  with_server(() => {
+    log_in_office()
+    _ = log_in("ann", 1, 1)
+    expect send("ann", ["NEW 1 ORDER a", "NEW 3 ORDER c"]) == ["RESEND 2 2"]
+    for message in [offer(5s, "tulips"), "CONFIRM 1 ok"] { post("ann", message) }
+
+    power_loss()
+    start([])
+    wait(5s)
+    log_in_office()
+    expect log_in("ann", 6, 1) == ["WELCOME 3 2", "RESEND 2 2", "RESEND 4 5"]
+
+    // The server answers although its own requests are still open.
+    expect send("ann", ["NEW 6 ORDER f", "RESEND 1 2"]) == ["GAP 1 1", "REPEAT 2 CONFIRM 1 ok"]
+    expect queued() == ["1 ann 1 ORDER a"]
+
+    expect send("ann", ["REPEAT 2 ORDER b", "GAP 4 5", "HEARTBEAT 7 3"]) == ["HEARTBEAT 3 7"]
+    expect queued() == ["1 ann 1 ORDER a", "2 ann 2 ORDER b", "3 ann 3 ORDER c", "4 ann 6 ORDER f"]
+  })
+}
+
+test "a heartbeat compares numbers as a login does" {
+  with_server(() => {
+    expect log_in("ann", 2, 1) == ["WELCOME 1 1", "RESEND 1 1"]
+    expect send("ann", ["HEARTBEAT 3 1"]) == ["HEARTBEAT 1 1", "RESEND 1 2"]
+    expect send("ann", ["GAP 1 2", "HEARTBEAT 2 1"]) == ["BYE too-low 3", "(closed)"]
+  })
+}
+
+test "a wholesaler that's silent for a minute is dropped, whatever it's sent" {
+  with_server(() => {
+    _ = log_in("ann", 1, 1)
+    wait(50s)
+    expect send("ann", ["HEARTBEAT 1 1"]) == ["HEARTBEAT 1 1"]
+    wait(50s)
+    log_in_office()
+    post("ann", "ORDER buckets")
+    expect send("ann", []) == ["NEW 1 ORDER buckets"]
+    wait(11s)
+    expect send("ann", []) == ["BYE silent", "(closed)"]
   })
 }

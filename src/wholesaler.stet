@@ -4,6 +4,7 @@ import server/config
 import server/listener { Connection }
 import server/rules
 import server/store
+import ./arrivals { Arrivals }
 import ./connections { max_line_size }
 import ./endings { Ending }
 import ./incoming
@@ -27,6 +28,8 @@ type Link {
   // The wholesaler has been told of all lower numbers, so those can only be sent as repeats.
   next_new: NextNumber,
   resends: Deque<Span> = Deque(),
+  // Every lower number that the server is missing has been asked for.
+  next_unasked: NextNumber = 1,
 }
 
 pub fn talk(edit connection: Connection, tokens: config.Tokens) {
@@ -53,7 +56,9 @@ fn log_in(edit connection: Connection, tokens: config.Tokens) -> Link {
   })
 
   send(edit connection, "WELCOME {session.next_out} {session.arrivals.next()}\n")
-  Link { ticket, next_new: session.next_out }
+  var link = Link { ticket, next_new: session.next_out }
+  link.ask_for_missing(edit connection, session.arrivals, 1, request.position.next_out)
+  link
 }
 
 // ## Receiving
@@ -71,7 +76,16 @@ fn Link.next_line(self, edit connection: Connection) -> List<u8>? {
 
 fn Link.handle(edit self, edit connection: Connection, request: Request) {
   match request {
-    :frame(frame) => @receive(read_batch(edit connection, frame))
+    :frame(frame) => {
+      arrivals = @receive(read_batch(edit connection, frame))
+      @ask_for_missing(edit connection, arrivals, @next_unasked, arrivals.end)
+    }
+    :heartbeat(theirs) => {
+      session = @ticket.session(database.state())
+      login.compare(session, theirs)
+      send(edit connection, "HEARTBEAT {@next_new} {session.arrivals.next()}\n")
+      @ask_for_missing(edit connection, session.arrivals, 1, theirs.next_out)
+    }
     :resend(span) => {
       if span.last >= @next_new { fail Ending.too_high(@next_new) }
       if @resends.size >= max_waiting_resends { fail Ending.busy }
@@ -98,14 +112,29 @@ fn read_batch(edit connection: Connection, first: Frame) -> List<Frame> {
   frames
 }
 
-fn Link.receive(self, frames: [Frame]) {
+fn Link.receive(self, frames: [Frame]) -> Arrivals {
   // The ending comes out as a result, since a failure would discard the good frames before it.
-  ending = database.change(rules.no_caller(), (state, _) => {
+  (ending, session) = database.change(rules.no_caller(), (state, _) => {
     _ = @ticket.session(state)
-    incoming.receive_all(edit state, @ticket.wholesaler, frames)
+    refusal = incoming.receive_all(edit state, @ticket.wholesaler, frames)
+    (refusal, state.session(@ticket.wholesaler))
   })
 
   if ending is some(reason) { fail reason }
+  session.arrivals
+}
+
+// Asks for what hasn't arrived, of the numbers from `start` up to but not including `stop`.
+fn Link.ask_for_missing(
+  edit self,
+  edit connection: Connection,
+  arrivals: Arrivals,
+  start: NextNumber,
+  stop: NextNumber,
+) {
+  requests = arrivals.missing(start, stop).map(span => "RESEND {span.first} {span.last}\n")
+  send(edit connection, requests.join(""))
+  @next_unasked = max(start, stop)
 }
 
 // ## Sending
