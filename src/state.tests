@@ -1,0 +1,58 @@
+// These tests break each rule in `State.rules` on purpose, which the server never does.
+import ./incoming
+import ./messages { Span }
+
+// Returns whether the rules allow this edit. It starts from a State in which Ann's order 1 has been
+// queued and acknowledged, 2 was a gap, 3 is missing, and orders 4 and 5 are held.
+fn is_allowed(make_edit: fn(edit State)) -> Bool {
+  var before = State()
+  frames = [order(1), :gap(Span { first: 2, last: 2 }), order(4), order(5)]
+  expect incoming.receive_all(edit before, "ann", frames) is none
+  before.set_acknowledged(1)
+  before.sent.put(("ann", 1), :order("buckets"))
+
+  var after = copy before, tx = saved_state.fake_tx("", Moment.epoch())
+  make_edit(edit after)
+  saved_state.run_rules(before, after, edit tx)
+  tx.broken_rule is none
+}
+
+fn order(number: Number) -> messages.Frame { :message(:new, number, :order("roses")) }
+
+fn State.push_entries(edit self, numbers: [Int]) {
+  for number in numbers {
+    @queue.insert(@queue.size() + 1, Entry { wholesaler: "ann", number })
+  }
+}
+
+fn State.fill_hole(edit self) {
+  _ = @sessions.update("ann", session => session.arrivals.add(Span { first: 3, last: 3 }))
+}
+
+test "when a hole is filled, just the held orders have to be queued, once each and in order" {
+  numbers: List<Int> = each([4, 5], [], [4], [5, 4], [4, 4, 5], [1, 4, 5], [3, 4, 5])
+  was_allowed = is_allowed(state => {
+    state.fill_hole()
+    state.push_entries(numbers)
+  })
+
+  expect was_allowed == (numbers == [4, 5])
+}
+
+test "an order can't be queued early or again, or be journaled too late" {
+  expect not is_allowed(state => state.push_entries([4]))
+  expect not is_allowed(state => state.push_entries([1]))
+  expect not is_allowed(state => state.received.put(("ann", 2), :order("roses")))
+}
+
+test "history can't be rewritten" {
+  expect not is_allowed(state => state.sent.put(("ann", 1), :order("trolleys")))
+  expect not is_allowed(state => state.received.remove(("ann", 4)))
+  expect not is_allowed(state => state.queue.put(1, Entry { wholesaler: "bo", number: 1 }))
+  expect not is_allowed(state => state.sessions.remove("ann"))
+}
+
+test "an acknowledgment can't be taken back, or be made in advance" {
+  expect not is_allowed(state => state.set_acknowledged(0))
+  expect not is_allowed(state => state.set_acknowledged(2))
+}
