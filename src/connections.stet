@@ -13,6 +13,7 @@ const options: listener.Options = listener.Options {
   request_read_timeout: 30s,
   shutdown_timeout: 4s,
   files_per_connection: 0,
+  memory_per_connection: 1 << 20,  // A few copies of a page of the longest messages.
 }
 
 // Returns the name of the token's owner.

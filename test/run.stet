@@ -1,23 +1,150 @@
-// Tries the built server on real sockets. It's run in an empty folder, with the program's path in
-// PROGRAM and a free port in PORT.
+// Tries the built server on real sockets, at its largest sizes. It's run in an empty folder, with
+// the program's path in PROGRAM and a free port in PORT. The office gets the next port.
 import exec
 import net
 import settings
+import streams
+import tasks
 
-fn main() {
+const rush_size = 200  // How many wholesalers order at once.
+
+fn token(name: Str) -> Text { "{name}-0123456789abcdef" }
+
+// The longest details that are allowed.
+fn details(number: Int) -> Text { number.zero_pad(1_000) }
+
+unique type Client { socket: net.Conn, lines: streams.LineReader }
+
+fn connect(port: Int, login: Str, welcome: Str) -> Client {
+  var client = Client {
+    socket: net.connect("127.0.0.1", net.Port.of(port) else panic("PORT is too high")),
+    lines: streams.LineReader.new_fail_fast(2_048),
+  }
+
+  client.send(["LOGIN {login}"])
+  client.expect_line(welcome)
+  client
+}
+
+fn Client.send(self, lines: [Text]) { @socket.add("{lines.join("\n")}\n".bytes) }
+
+fn Client.read_line(edit self) -> Text {
+  if not @socket.next_line(edit @lines) { panic("the server closed the connection") }
+  @lines.line().utf8_lossy()
+}
+
+fn Client.expect_line(edit self, expected: Str) {
+  line = @read_line()
+  if line != expected {
+    panic("expected {expected.first_bytes(40)}, got {line.first_bytes(40)}")
+  }
+}
+
+// Fetches and acknowledges this many items, after which the queue has to be empty.
+fn Client.take_items(edit self, count: Int) -> List<Text> {
+  var items = List<Text>()
+  while items.size < count {
+    @send(["FETCH 60"])
+    size = @read_line().trim_prefix("ITEMS ").to_int() else panic("the reply has no count")
+    if size == 0 { panic("an order is missing") }
+    for _ in 0..size { items.push(@read_line()) }
+    id = items[items.size - 1].cut(' ').0
+    @send(["ACK {id}"])
+    @expect_line("ACKED {id}")
+  }
+
+  @send(["FETCH 0"])
+  @expect_line("ITEMS 0")
+  if items.size != count { panic("there are too many items") }
+  items
+}
+
+fn start_server(port: Int) -> exec.Child {
   program = Env.get("PROGRAM") else panic("PROGRAM isn't set")
-  port = settings.port("PORT") else panic("PORT isn't set")
   command =
     exec.any_program(program, ["--listen", "127.0.0.1:{port}", "--office", "127.0.0.1:{port + 1}"])
-  tokens = exec.EnvVar { name: "WHOLESALERS", value: "ann:ann-0123456789abcdef" }
-  office_token = exec.EnvVar { name: "OFFICE_TOKEN", value: "office-0123456789abcdef" }
-  start = exec.Start { output: :pipe, error: :inherit, settings: [tokens, office_token] }
+  names = List.filled_by(rush_size, i => "w{i}") + ["ann"]
+  variables: List<exec.Variable> = [
+    exec.Variable {
+      name: "WHOLESALERS",
+      value: names.map(name => "{name}:{token(name)}").join(","),
+    },
+    exec.Variable { name: "OFFICE_TOKEN", value: token("office") },
+  ]
+  start = exec.Start { output: :pipe, error: :inherit, env: variables }
   :started(server) = exec.start(command, start) else panic("the server didn't start")
-  if Exec.stream(server, :output)?.next() is none { panic("the server didn't start") }
 
-  client = net.connect("127.0.0.1", port)
-  client.add("LOGIN ann-0123456789abcdef 1 1\n".bytes)
-  if (client.next() else []) != "WELCOME 1 1\n" { panic("no welcome") }
+  output = Exec.stream(server, :output) else panic("the server has no output")
+  var lines = streams.LineReader.new_fail_fast(2_048)
+  for _ in 0..2 {
+    if not output.next_line(edit lines) { panic("the server didn't listen") }
+  }
 
-  if exec.stop(server, :term, 10s) is not :exited(0) { panic("the server didn't stop cleanly") }
+  server
+}
+
+// Leaves 10,000 messages waiting in each direction: a full buffer behind Ann's first 7,000 numbers,
+// and the office's orders to her.
+fn build_backlogs(port: Int) {
+  var office = connect(port + 1, token("office"), "WELCOME")
+  office.send(List.filled_by(10_000, i => "SEND ann {i} ORDER {details(i + 1)}"))
+  for number in 1..=10_000 { office.expect_line("SENT {number}") }
+
+  var ann = connect(port, "{token("ann")} 1 1", "WELCOME 10001 1")
+  ann.send(List.filled_by(10_001, i => "NEW {i + 7_001} ORDER {details(i + 7_001)}"))
+  ann.expect_line("RESEND 1 7000")
+  ann.expect_line("BYE too-far-ahead")
+}
+
+// Ann writes all 7 MB of her resend before she reads any of the server's 10 MB.
+fn recover_both_ways(port: Int) {
+  var ann = connect(port, "{token("ann")} 17002 1", "WELCOME 10001 1")
+  ann.expect_line("RESEND 1 7000")
+  ann.expect_line("RESEND 17001 17001")
+  ann.send(["RESEND 1 10000"])
+  _ = tasks.sleep(1s)  // The server fills the socket's buffers in this time.
+  missing = List.filled_by(7_000, i => i + 1) + [17_001]
+  ann.send(missing.map(number => "REPEAT {number} ORDER {details(number)}") + ["LOGOUT"])
+  for number in 1..=10_000 { ann.expect_line("REPEAT {number} ORDER {details(number)}") }
+  ann.expect_line("BYE logout")
+
+  var office = connect(port + 1, token("office"), "WELCOME")
+  for at, item in office.take_items(17_001) {
+    if item != "{at + 1} ann {at + 1} ORDER {details(at + 1)}" { panic("item {at + 1} is wrong") }
+  }
+}
+
+fn morning_rush(port: Int) {
+  _ = tasks.map_index(rush_size, i => {
+    var client = connect(port, "{token("w{i}")} 1 1", "WELCOME 1 1")
+    for number in 1..=50 {
+      client.send(["NEW {number} ORDER roses", "HEARTBEAT {number + 1} 1"])
+      client.expect_line("HEARTBEAT 1 {number + 1}")
+    }
+  })
+
+  var office = connect(port + 1, token("office"), "WELCOME"), counts = Map<Text, Int>()
+  for item in office.take_items(rush_size * 50) {
+    words = item.words().list()
+    counts.increment(words[1])
+    if words[2].to_int() != counts.get(words[1]) { panic("an order is out of turn") }
+  }
+}
+
+fn timed<E>(name: Literal, work: fn() fails E) {
+  began = Clock.monotonic()
+  work()
+  Log.line("{name}: {Clock.monotonic() - began}")
+}
+
+fn main() {
+  port = settings.port("PORT")?.number() else panic("PORT isn't set")
+  first = start_server(port)
+  timed("backlogs", () => build_backlogs(port))
+  _ = exec.stop(first, :kill, 10s)
+
+  second = start_server(port)
+  timed("recovery", () => recover_both_ways(port))
+  timed("rush", () => morning_rush(port))
+  if exec.stop(second, :term, 10s) is not :exited(0) { panic("the server didn't stop cleanly") }
 }
