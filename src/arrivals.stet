@@ -4,21 +4,43 @@ import ./messages { NextNumber, Number, Span }
 
 // Every number below `end` has arrived, apart from those in the holes, which are in order.
 pub type Arrivals { pub readonly end: NextNumber = 1, pub readonly holes: List<Span> = [] }
+  claim every hole in @holes { hole.last < @end - 1 }
+  // allow(slow-guard): a saved session has at most a thousand holes
+  claim every i in 0..@holes.size {
+    every j in 0..i { @holes[j].last < @holes[i].first }
+  }
 
 pub Arrivals is store.Row
 
 pub fn Arrivals.new() -> Arrivals { Arrivals {} }
 
+spec fn is_in(spans: [Span], number: Int) -> Bool {
+  any span in spans { span.first <= number <= span.last }
+}
+
+pub spec fn Arrivals.includes(self, number: Int) -> Bool {
+  number < @end and not is_in(@holes, number)
+}
+
 pub fn Arrivals.has(self, number: Number) -> Bool {
+  claim result == @includes(number)
+
   number < @end and not @holes.any(hole => hole.first <= number <= hole.last)
 }
 
 // The lowest number that hasn't arrived.
 pub fn Arrivals.next(self) -> NextNumber {
+  claim not @includes(result)
+  claim every number in 1..result { @includes(number) }
+
   if @holes.is_empty() { @end } else { @holes[0].first }
 }
 
 pub fn Arrivals.add(edit self, span: Span) {
+  claim every number: Int {
+    @includes(number) == ((old self).includes(number) or span.first <= number <= span.last)
+  }
+
   var left = List<Span>()
   for hole in @holes {
     if hole.first < span.first {
@@ -37,6 +59,10 @@ pub fn Arrivals.add(edit self, span: Span) {
 
 // The numbers that haven't arrived, of those from `start` up to but not including `stop`.
 pub fn Arrivals.missing(self, start: NextNumber, stop: NextNumber) -> List<Span> {
+  claim every number: Int {
+    is_in(result, number) == (start <= number < stop and not @includes(number))
+  }
+
   var found = List<Span>()
   for hole in @holes {
     first = max(hole.first, start)
