@@ -1,6 +1,6 @@
 // Comparing numbers when a wholesaler logs in.
 import ./endings { Ending }
-import ./messages { NextNumber }
+import ./messages { NextNumber, Number }
 import ./state { Session, State }
 
 // Where a wholesaler says that it has got to: the next number that it will send, and the next that
@@ -19,6 +19,11 @@ pub fn Ticket.session(self, state: State) -> Session {
 
 // Either side may have missed messages, but neither may have forgotten any that it sent.
 pub fn compare(session: Session, theirs: Position) {
+  // **A wholesaler that's about to use a number again is turned away.**
+  claim every number: Number {
+    if session.arrivals.includes(number) and theirs.next_out <= number { fails :too_low(_) }
+  }
+
   if theirs.next_out < session.arrivals.end { fail Ending.too_low(session.arrivals.end) }
   if theirs.next_in > session.next_out { fail Ending.too_high(session.next_out) }
 }

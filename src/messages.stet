@@ -43,6 +43,9 @@ pub table Mark | word: Str {
 pub type Frame = message(mark: Mark, number: Number, message: Message) | gap(span: Span)
 
 pub fn Frame.span(self) -> Span {
+  claim if self is :message(_, number, _) { result.first == number and result.last == number }
+  claim if self is :gap(skipped) { result == skipped }
+
   match self {
     :message(_, number, _) => Span { first: number, last: number }
     :gap(span) => span

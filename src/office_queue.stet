@@ -24,6 +24,11 @@ pub fn has_items(state: State) -> Bool { state.queue.has(state.acknowledged() + 
 // Acknowledges every item up to `id`. That can't go past the last one that the caller has been
 // shown, or a wrong id would lose orders that nobody had seen.
 pub fn acknowledge(edit state: State, id: Size, last_shown: Int) {
+  claim if id <= last_shown { succeeds and state.acknowledged() >= id }
+
+  // **Nothing leaves the queue unseen or unacknowledged.**
+  claim state.acknowledged() <= max((old state).acknowledged(), min(id, last_shown))
+
   if id <= state.acknowledged() { return }
   if id > last_shown { fail Refusal.not_fetched }
   state.set_acknowledged(id)

@@ -9,6 +9,12 @@ pub type SendKey = Text where 1 <= it.size <= 64
 
 // Returns the message's number, which is the one that it got before if this is a retry.
 pub fn post(edit state: State, wholesaler: Str, key: SendKey, message: Message) -> Number {
+  claim if succeeds { state.sent.row((wholesaler, result)) == some(message) }
+
+  // **A retry never sends a message twice.**
+  claim if succeeds { state.sent_keys.row((wholesaler, key)) == some(result) }
+  claim if (old state).sent_keys.row((wholesaler, key)) is not none { identical(state, old state) }
+
   if state.sent_keys.get((wholesaler, key)) is some(earlier) {
     if state.sent.get((wholesaler, earlier)) != some(message) { fail Refusal.key_reused }
     return earlier

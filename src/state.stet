@@ -60,7 +60,9 @@ pub State is saved_state.Stored {
     history_is_fixed = after.sent.all_old_rows(before.sent, _ => false)
       and after.received.all_old_rows(before.received, _ => false)
       and after.queue.all_old_rows(before.queue, _ => false)
-    tx.guard_rule("what's journaled or queued is never changed or removed", history_is_fixed)
+    kept_history_is_fixed =
+      tx.keeps_rule("what's journaled or queued is never changed or removed", history_is_fixed)
+    proved require kept_history_is_fixed
 
     // Between them, the next three keep each wholesaler's part of the queue equal to its journal,
     // up to the first number that's missing.
