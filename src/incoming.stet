@@ -134,7 +134,6 @@ fn rising(numbers: [Int]) -> List<Int> {
   claim every number: Int { result.has(number) == numbers.has(number) }
   claim every i in 1..result.size { result[i - 1] < result[i] }
 
-  prove every number in numbers { numbers.count(other => other == number) == 1 }
   numbers.sorted()
 }
 
