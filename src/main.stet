@@ -11,6 +11,7 @@ import server/saved_state
 import server/saved_state_disk
 import ./connections { serve }
 import ./office
+import ./protocol
 import ./state { database }
 import ./wholesaler
 
@@ -31,6 +32,10 @@ fn main() {
   }
 
   names = wholesaler_tokens.names()
+  if not names.all(protocol.is_word) {
+    fail config.exit_error(2, "a wholesaler's name has to be one word")
+  }
+
   with saved_state.Store = saved_state_disk.open(database) {
     database.upkeep().run(() => {
       _ = tasks.all(

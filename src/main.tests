@@ -27,11 +27,12 @@ test "a token only works at its own port" {
   })
 }
 
-test "the server doesn't start if a wholesaler has the office's token" {
+test "the server doesn't start if a wholesaler has the office's token, or a name with a space" {
   with_server(() => {
     send_sigterm()
     since = checkpoint()
-    scenarios.start(["OFFICE_TOKEN={token("ann")}"])
+    setting = each("OFFICE_TOKEN={token("ann")}", "WHOLESALERS=van dijk:{token("ann")}")
+    scenarios.start([setting])
     expect since.exit_codes() == [2]
   })
 }

@@ -61,6 +61,10 @@ pub fn parse_command(line: [u8]) -> Command? {
 
 // ## Parts of a line
 
+pub fn is_word(text: Text) -> Bool {
+  not text.is_empty() and not text.chars.any(char => char == ' ' or char.is_unsafe_to_print())
+}
+
 // Empty words are kept, so joining the words of a message's details gives them back exactly.
 fn split(line: [u8]) -> List<Str>? { (try line.utf8()).split(' ').list() }
 
