@@ -1,4 +1,5 @@
 // What a wholesaler is sent, as it happens and in a resend.
+import tasks
 import server/scenarios { close, power_loss, start, wait }
 import ./scenes { log_in, log_in_office, offer, post, send, token, with_server }
 
@@ -58,5 +59,17 @@ test "a second login takes over the session, unless it's refused" {
     expect send("ann", []) == ["BYE replaced", "(closed)"]
     post("ann", "ORDER buckets")
     expect send("second", []) == ["NEW 1 ORDER buckets"]
+  })
+}
+
+test "a message that's posted during a login is either announced or sent as new, but not both" {
+  with_server(() => {
+    log_in_office()
+    (_, lines) = simulate(only: [], () => {
+      tasks.all(() => post("ann", "ORDER buckets"), () => log_in("ann", 1, 1))
+    })
+
+    seen = lines + send("ann", [])
+    expect seen == ["WELCOME 2 1"] or seen == ["WELCOME 1 1", "NEW 1 ORDER buckets"]
   })
 }

@@ -86,11 +86,7 @@ fn Link.handle(edit self, edit connection: Connection, request: Request) {
       send(edit connection, "HEARTBEAT {@next_new} {session.arrivals.next()}\n")
       @ask_for_missing(edit connection, session.arrivals, 1, theirs.next_out)
     }
-    :resend(span) => {
-      if span.last >= @next_new { fail Ending.too_high(@next_new) }
-      if @resends.size >= max_waiting_resends { fail Ending.busy }
-      @resends.push_back(span)
-    }
+    :resend(span) => @add_resend(span)
     :logout => {
       while not @resends.is_empty() { @resend(edit connection) }
       fail Ending.logout
@@ -144,6 +140,14 @@ fn Link.send_new(edit self, edit connection: Connection) {
   next_out = @ticket.session(database.state()).next_out
   if @next_new == next_out { return }
   @next_new = @send_page(edit connection, Span { first: @next_new, last: next_out - 1 }, :new)
+}
+
+// A number that's journaled but not yet sent is refused too. It would go out as new after its
+// repeat, and the wholesaler would have to end the session.
+fn Link.add_resend(edit self, span: Span) {
+  if span.last >= @next_new { fail Ending.too_high(@next_new) }
+  if @resends.size >= max_waiting_resends { fail Ending.busy }
+  @resends.push_back(span)
 }
 
 // Sends a page of the oldest resend that's waiting.
