@@ -115,3 +115,13 @@ test "the office can only confirm an order that has reached its queue" {
     expect ask("SEND ann a CONFIRM 1 ok") == ["SENT 1"]
   })
 }
+
+test "a logout or a malformed line ends the office's connection, and later lines aren't run" {
+  with_server(() => {
+    log_in_office()
+    (line, goodbye) =
+      each(("LOGOUT", "BYE logout"), ("HELLO", "BYE malformed"), ("FETCH 61", "BYE malformed"))
+    expect send("office", [line, "SEND ann a ORDER buckets"]) == [goodbye, "(closed)"]
+    expect log_in("ann", 1, 1) == ["WELCOME 1 1"]
+  })
+}
