@@ -4,7 +4,8 @@
 SPEC.md is a brief, so these were decided here.
 - **What do the bytes look like?** Lines of text, which README.md describes. The recovery is modeled on FIX, but only offers, orders and confirmations have numbers.
 - **Who sends what?** Either side may send all three kinds. The office's queue gets a wholesaler's offers and confirmations as well as its orders.
-- **Do numbers start again each day?** No. A wholesaler has one session for good, and its journal is never trimmed.
+- **Do numbers start again each day?** No. A wholesaler has one session for good, and its journal is never trimmed. There's no quota either, so a wholesaler with a valid token can fill the disk, and then logins and writes get `BYE down`.
+- **What does it mean to end a session?** The connection closes, and the wholesaler may log in again at once with the right numbers. Nothing resets them.
 
 ## What must always hold
 1. Every order that a wholesaler sends reaches the office's queue once, in the order of its session's numbers.
@@ -14,3 +15,14 @@ SPEC.md is a brief, so these were decided here.
 5. A number that's too low and isn't marked as a repeat ends the session, and changes nothing.
 6. A number never comes to mean a second message, even after a crash or a power failure.
 7. A wholesaler reaches only its own session, and only the office reaches the queue.
+
+## Other rules
+- An offer has expired from the very moment that it names, by the server's clock as each page of 256 numbers is sent. Its time is passed on in UTC.
+- A wholesaler's offer is queued even if it has expired, and its confirmation even if it names no order. The office judges those.
+- If a wholesaler's gap covers a message that's already held, that message is still queued. A gap over numbers that have arrived is never too low.
+- A `NEW` may fill a hole. A number is only too low if it has arrived, in a message or in a gap.
+- The lines before one that ends a connection still count, and those after it don't.
+- The server finishes its resends, in the order that they were asked for, before it sends anything new.
+- A login that's refused leaves the wholesaler's open connection alone.
+- The office has one queue, so two of its connections are shown the same items. The next command on a connection cuts a `FETCH`'s wait short.
+- The server doesn't start if a wholesaler has the office's token, or a name that isn't one word.
