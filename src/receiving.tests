@@ -1,11 +1,9 @@
 // What the server does with the numbers that a wholesaler sends.
 import tasks
 import server/scenarios { power_loss, start, wait }
-import ./scenes { log_in, log_in_office, offer, post, send, with_server }
+import ./scenes { log_in, log_in_office, offer, post, queued, send, with_server }
 
 with scenarios
-
-fn queued() -> List<Text> { copy send("office", ["FETCH 0"])[1..] }
 
 test "a low number without a repeat mark ends the session, and what came before it is kept" {
   with_server(() => {

@@ -21,7 +21,12 @@ pub fn token(name: Str) -> Text { "{name}-0123456789abcdef" }
 // Sends lines on the named connection, and returns those that come back. If the server closes the
 // connection, they end with "(closed)".
 pub fn send(connection: Str, lines: [Str]) -> List<Text> {
-  reply = write_bytes(connection, lines.map(line => "{line}\n").join(""), 1s)
+  send_text(connection, lines.map(line => "{line}\n").join(""))
+}
+
+// Like `send`, for text that may stop in the middle of a line.
+pub fn send_text(connection: Str, text: Str) -> List<Text> {
+  reply = write_bytes(connection, text, 1s)
   var received: List<Text> = reply.bytes().utf8_lossy().lines().map(line => "{line}")
   if reply.is_closed() { received.push("(closed)") }
   received
@@ -43,6 +48,9 @@ pub fn post(wholesaler: Str, message: Str) {
   reply = send("office", ["SEND {wholesaler} {scenarios.checkpoint().at} {message}"])
   expect reply[0].starts_with("SENT ")
 }
+
+// The items that the office is shown.
+pub fn queued() -> List<Text> { copy send("office", ["FETCH 0"])[1..] }
 
 // The words of an offer that expires this long from now.
 pub fn offer(life: Duration, details: Str) -> Text {
