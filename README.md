@@ -96,7 +96,9 @@ The server sends `BYE` and a reason. The session's numbers are kept for the next
 | `replaced` | The wholesaler has logged in on another connection |
 | `silent` | The client sent nothing for 60 seconds, or took 30 over one line |
 | `down` | The journal couldn't be read or written. The last lines may or may not have been saved |
-| `busy` | There are too many connections or wrong tokens, or 10,000 resends are waiting |
+| `busy` | The port has too many connections, 10,000 resends are waiting, or a public address is guessing tokens |
+
+A public address may try 30 wrong tokens of under 16 bytes, and then one every 2 seconds. Longer tokens are always checked, and so are all tokens from a local or private address, such as a tunnel's. So it's a token's randomness that protects it.
 | `logout`, `denied`, `malformed`, `too-long`, `shutdown` | What they say |
 
 ## What's proved

@@ -27,6 +27,17 @@ test "a token only works at its own port" {
   })
 }
 
+test "the office's commands need the office's login" {
+  with_server(() => {
+    command = each("FETCH 0", "ACK 0", "SEND bo a ORDER buckets")
+    _ = log_in("ann", 1, 1)
+    connect_to("eve", 7001)
+    for name in ["ann", "eve"] {
+      expect send(name, [command]) == ["BYE malformed", "(closed)"]
+    }
+  })
+}
+
 test "the server doesn't start if a wholesaler has the office's token, or a name with a space" {
   with_server(() => {
     send_sigterm()

@@ -20,6 +20,15 @@ test "a low number without a repeat mark ends the session, and what came before 
   })
 }
 
+test "a repeat that differs from its original ends the session, and the original stands" {
+  with_server(() => {
+    _ = log_in("ann", 1, 1)
+    expect send("ann", ["NEW 1 ORDER a", "REPEAT 1 ORDER b"]) == ["BYE conflict 1", "(closed)"]
+    log_in_office()
+    expect queued() == ["1 ann 1 ORDER a"]
+  })
+}
+
 test "a malformed line ends the session, and uses no number" {
   with_server(() => {
     _ = log_in("ann", 1, 1)

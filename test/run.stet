@@ -15,13 +15,18 @@ fn details(number: Int) -> Text { number.zero_pad(1_000) }
 
 unique type Client { socket: net.Conn, lines: streams.LineReader }
 
-fn connect(port: Int, login: Str, welcome: Str) -> Client {
-  var client = Client {
+fn send_login(port: Int, login: Str) -> Client {
+  client = Client {
     socket: net.connect("127.0.0.1", net.Port.of(port) else panic("PORT is too high")),
     lines: streams.LineReader.new_fail_fast(2_048),
   }
 
   client.send(["LOGIN {login}"])
+  client
+}
+
+fn connect(port: Int, login: Str, welcome: Str) -> Client {
+  var client = send_login(port, login)
   client.expect_line(welcome)
   client
 }
@@ -59,7 +64,7 @@ fn Client.take_items(edit self, count: Int) -> List<Text> {
   items
 }
 
-fn start_server(port: Int) -> exec.Child {
+fn start_server(port: Int, limits: List<exec.ResourceLimit> = []) -> exec.Child {
   program = Env.get("PROGRAM") else panic("PROGRAM isn't set")
   command =
     exec.any_program(program, ["--listen", "127.0.0.1:{port}", "--office", "127.0.0.1:{port + 1}"])
@@ -71,7 +76,7 @@ fn start_server(port: Int) -> exec.Child {
     },
     exec.Variable { name: "OFFICE_TOKEN", value: token("office") },
   ]
-  start = exec.Start { output: :pipe, error: :inherit, env: variables }
+  start = exec.Start { output: :pipe, error: :inherit, env: variables, limits }
   :started(server) = exec.start(command, start) else panic("the server didn't start")
 
   output = Exec.stream(server, :output) else panic("the server has no output")
@@ -131,6 +136,32 @@ fn morning_rush(port: Int) {
   }
 }
 
+// The server has too few file descriptors for every wholesaler.
+fn fill_every_slot(port: Int) {
+  var admitted = List<Client>()
+  loop {
+    var client = send_login(port, "{token("w{admitted.size}")} 51 1")
+    reply = client.read_line()
+    if reply == "BYE busy" { break }
+    if reply != "WELCOME 1 51" { panic("expected a welcome or BYE busy, got {reply}") }
+    admitted.push(take client)
+  }
+
+  // Those that got in can still trade, and the office has slots of its own.
+  for client in admitted { client.send(["NEW 51 ORDER roses"]) }
+  var office = connect(port + 1, token("office"), "WELCOME")
+  _ = office.take_items(admitted.size)
+
+  refused = "w{admitted.size}"
+  _ = admitted.pop() else panic("nobody got in")
+  _ = tasks.sleep(1s)  // The server sees the connection close in this time.
+  _ = connect(port, "{token(refused)} 51 1", "WELCOME 1 51")
+}
+
+fn stop_server(server: exec.Child) {
+  if exec.stop(server, :term, 10s) is not :exited(0) { panic("the server didn't stop cleanly") }
+}
+
 fn timed<E>(name: Literal, work: fn() fails E) {
   began = Clock.monotonic()
   work()
@@ -146,5 +177,9 @@ fn main() {
   second = start_server(port)
   timed("recovery", () => recover_both_ways(port))
   timed("rush", () => morning_rush(port))
-  if exec.stop(second, :term, 10s) is not :exited(0) { panic("the server didn't stop cleanly") }
+  stop_server(second)
+
+  third = start_server(port, [exec.ResourceLimit { resource: :files, soft: 200, hard: 200 }])
+  timed("full house", () => fill_every_slot(port))
+  stop_server(third)
 }
