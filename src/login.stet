@@ -11,10 +11,27 @@ pub data Position { next_out: NextNumber, next_in: NextNumber }
 // noticed that the earlier connection dropped.
 pub type Ticket { pub readonly wholesaler: Text, login: Int }
 
+pub spec fn Ticket.is_current(self, state: State) -> Bool {
+  state.session(@wholesaler).logins == @login
+}
+
 pub fn Ticket.session(self, state: State) -> Session {
+  claim if @is_current(state) {
+    succeeds and result == state.session(@wholesaler)
+  } else {
+    fails :replaced
+  }
+
   session = state.session(@wholesaler)
   if session.logins != @login { fail Ending.replaced }
   session
+}
+
+// Whether the wholesaler is past every number that has arrived, and has seen no unsent one.
+spec fn is_possible(theirs: Position, session: Session) -> Bool {
+  theirs.next_in <= session.next_out and every number: Number {
+    if session.arrivals.includes(number) { number < theirs.next_out }
+  }
 }
 
 // Either side may have missed messages, but neither may have forgotten any that it sent.
@@ -24,11 +41,40 @@ pub fn compare(session: Session, theirs: Position) {
     if session.arrivals.includes(number) and theirs.next_out <= number { fails :too_low(_) }
   }
 
+  // **Nobody is turned away for having missed messages,** or for having sent some that were lost.
+  claim succeeds == is_possible(theirs, session)
+
+  // The number in a refusal is one that it's safe to go on from.
+  claim if fails :too_low(unused) {
+    every number: Number {
+      if session.arrivals.includes(number) { number < unused }
+    }
+  }
+
+  prove session.arrivals.includes(session.arrivals.end - 1)
   if theirs.next_out < session.arrivals.end { fail Ending.too_low(session.arrivals.end) }
   if theirs.next_in > session.next_out { fail Ending.too_high(session.next_out) }
 }
 
 pub fn log_in(edit state: State, wholesaler: Str, theirs: Position) -> (Ticket, Session) {
+  spec was = (old state).session(wholesaler)
+
+  // **A login is accepted exactly when its numbers are possible,** and otherwise changes nothing.
+  claim succeeds == is_possible(theirs, was)
+  claim if fails { identical(state, old state) }
+  claim every number: Number {
+    if was.arrivals.includes(number) and theirs.next_out <= number { fails :too_low(_) }
+  }
+
+  // **It keeps the session's numbers,** and its ticket takes the place of the last one.
+  claim if succeeds {
+    result.1 == state.session(wholesaler)
+      and result.1 == Session { ..was, logins: result.1.logins }
+      and result.1.logins > was.logins
+      and result.0.wholesaler == wholesaler
+      and result.0.is_current(state)
+  }
+
   var session = state.session(wholesaler)
   compare(session, theirs)
   session.logins += 1

@@ -2,18 +2,39 @@
 // wholesaler is connected.
 import ./messages { Message, Number }
 import ./refusals { Refusal }
-import ./state { State }
+import ./state { Session, State }
 
 // The office's own name for a message, which makes it safe to send again after a lost reply.
 pub type SendKey = Text where 1 <= it.size <= 64
 
 // Returns the message's number, which is the one that it got before if this is a retry.
 pub fn post(edit state: State, wholesaler: Str, key: SendKey, message: Message) -> Number {
+  spec next_out = (old state).session(wholesaler).next_out
+  spec keyed = (old state).sent_keys.row((wholesaler, key))
+
   claim if succeeds { state.sent.row((wholesaler, result)) == some(message) }
+  claim if fails { identical(state, old state) }
+
+  // **A message with a new key is accepted,** unless it confirms nothing or no number is left.
+  claim if keyed is none {
+    succeeds == (next_out <= messages.max_number and may_be_sent(old state, wholesaler, message))
+  }
+
+  // **It takes the next number,** and uses up no other.
+  claim if keyed is none and succeeds {
+    result == next_out
+      and state.session(wholesaler)
+        == Session { ..(old state).session(wholesaler), next_out: result + 1 }
+      and state.sessions.differs_only_at((old state).sessions, wholesaler)
+      and state.sent.differs_only_at((old state).sent, (wholesaler, result))
+  }
 
   // **A retry never sends a message twice.**
   claim if succeeds { state.sent_keys.row((wholesaler, key)) == some(result) }
-  claim if (old state).sent_keys.row((wholesaler, key)) is not none { identical(state, old state) }
+  claim if keyed is some(number) {
+    identical(state, old state)
+      and succeeds == (state.sent.row((wholesaler, number)) == some(message))
+  }
 
   if state.sent_keys.get((wholesaler, key)) is some(earlier) {
     if state.sent.get((wholesaler, earlier)) != some(message) { fail Refusal.key_reused }
@@ -36,4 +57,12 @@ pub fn post(edit state: State, wholesaler: Str, key: SendKey, message: Message) 
 // An order that's still held doesn't count, since the office can't have seen it.
 fn was_ordered(state: State, wholesaler: Str, number: Number) -> Bool {
   number < state.next_in(wholesaler) and state.received.get((wholesaler, number)) is some(:order(_))
+}
+
+// A confirmation has to name one of this wholesaler's orders, with no number missing before it.
+spec fn may_be_sent(state: State, wholesaler: Str, message: Message) -> Bool {
+  if message is :confirmation(order, _) {
+    state.received.row((wholesaler, order)) is some(:order(_))
+      and every number in 1..order + 1 { state.session(wholesaler).arrivals.includes(number) }
+  }
 }
