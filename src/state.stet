@@ -89,6 +89,11 @@ pub State is saved_state.Stored {
 
     is_in_queue = before.acknowledged() <= after.acknowledged() <= after.queue.size()
     tx.guard_rule("acknowledgments only move forward, over what's been queued", is_in_queue)
+
+    // These never run. Only tests may skip their proof, as package.stet says.
+    if not tx.skips_proof {
+      proved require if before.has_all_sent() { after.has_all_sent() }
+    }
   }
 }
 
@@ -102,3 +107,17 @@ fn queues_what_fell_due(before: State, after: State, wholesaler: Text) -> Bool {
     .before((wholesaler, after.next_in(wholesaler)))
   queued.map(entry => entry.number) == due.keys().map(key => key.1)
 }
+
+// ## What's true of every saved state
+// A new server starts out with these, and `rules` has every change keep them.
+
+// **Each session's journal has just the numbers that it has given out.**
+pub spec fn State.has_all_sent(self) -> Bool {
+  every wholesaler: Text {
+    every number: Int {
+      (@sent.row((wholesaler, number)) is not none) == (1 <= number < @session(wholesaler).next_out)
+    }
+  }
+}
+
+pub proof fn new_state_is_sound() { claim State().has_all_sent() }
