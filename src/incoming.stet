@@ -10,7 +10,11 @@ const max_holes = 1_000
 
 // Takes the frames up to the first that ends the session, and returns that ending.
 pub fn receive_all(edit state: State, wholesaler: Text, frames: [Frame]) -> Ending? {
+  claim if (old state).has_sound_queue() { state.has_sound_queue() }
+
   for frame in frames {
+    invariant if (old state).has_sound_queue() { state.has_sound_queue() }
+
     receive(edit state, wholesaler, frame) catch ending { return ending }
   }
 
@@ -46,6 +50,8 @@ fn receive(edit state: State, wholesaler: Text, frame: Frame) {
   claim if succeeds {
     queues_in_order(old state, state, wholesaler, had.next(), state.next_in(wholesaler))
   }
+
+  claim if (old state).has_sound_queue() { state.has_sound_queue() }
 
   var session = state.session(wholesaler)
   if frame is :message(mark, number, message) and session.arrivals.has(number) {
@@ -92,6 +98,10 @@ fn enqueue(edit state: State, wholesaler: Text, start: NextNumber, stop: NextNum
         and entry.number == due[id - last_id - 1]
     }
 
+    invariant every id: Int {
+      last_id < id <= last_id + at or state.queue.row(id) == (old state).queue.row(id)
+    }
+
     invariant every done in due[..at] {
       any id in last_id + 1..last_id + at + 1 { state.queue.row(id)?.number == some(done) }
     }
@@ -132,7 +142,9 @@ fn rising(numbers: [Int]) -> List<Int> {
   }
 
   claim every number: Int { result.has(number) == numbers.has(number) }
-  claim every i in 1..result.size { result[i - 1] < result[i] }
+  claim every i in 0..result.size {
+    every j in 0..i { result[j] < result[i] }
+  }
 
   numbers.sorted()
 }
@@ -148,6 +160,11 @@ spec fn queues_in_order(
 ) -> Bool {
   first = before.queue.count_in(:all) + 1
   end = after.queue.count_in(:all) + 1
+  rest_is_unchanged = every id: Int {
+    first <= id < end or after.queue.row(id) == before.queue.row(id)
+  }
+
+  if not rest_is_unchanged { return false }
   if start == stop { return first == end }
   if not (1 <= first <= end <= Int.max_value()) { return false }
 
@@ -164,10 +181,12 @@ spec fn queues_in_order(
     }
   }
 
-  are_rising = every id in first + 1..end {
-    after.queue.row(id - 1) is some(earlier)
-      and after.queue.row(id) is some(later)
-      and earlier.number < later.number
+  are_rising = every id in first..end {
+    every earlier_id in first..id {
+      after.queue.row(earlier_id) is some(earlier)
+        and after.queue.row(id) is some(later)
+        and earlier.number < later.number
+    }
   }
 
   are_all_due and none_is_left_out and are_rising

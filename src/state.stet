@@ -93,6 +93,7 @@ pub State is saved_state.Stored {
     // These never run. Only tests may skip their proof, as package.stet says.
     if not tx.skips_proof {
       proved require if before.has_all_sent() { after.has_all_sent() }
+      proved require if before.has_sound_queue() { after.has_sound_queue() }
     }
   }
 }
@@ -120,4 +121,43 @@ pub spec fn State.has_all_sent(self) -> Bool {
   }
 }
 
-pub proof fn new_state_is_sound() { claim State().has_all_sent() }
+// **The queue has each wholesaler's messages once and in order,** from the first up to the first
+// number that's missing, and has nothing else.
+pub spec fn State.has_sound_queue(self) -> Bool {
+  ids_are_unbroken = every id: Int {
+    (@queue.row(id) is not none) == (1 <= id <= @queue.count_in(:all))
+  }
+
+  all_were_due = every id: Int {
+    if @queue.row(id) is some(entry) {
+      @received.row((entry.wholesaler, entry.number)) is not none
+        and entry.number < @next_in(entry.wholesaler)
+    }
+  }
+
+  none_is_left_out = every wholesaler: Text {
+    every number in 1..@next_in(wholesaler) {
+      if @received.row((wholesaler, number)) is not none { @has_queued(wholesaler, number) }
+    }
+  }
+
+  are_in_order = every id: Int {
+    every earlier_id in 1..id {
+      if @queue.row(earlier_id) is some(earlier)
+          and @queue.row(id) is some(later)
+          and earlier.wholesaler == later.wholesaler {
+        earlier.number < later.number
+      }
+    }
+  }
+
+  ids_are_unbroken and all_were_due and none_is_left_out and are_in_order
+}
+
+pub spec fn State.has_queued(self, wholesaler: Text, number: Int) -> Bool {
+  any id: Int {
+    @queue.row(id) is some(entry) and entry.wholesaler == wholesaler and entry.number == number
+  }
+}
+
+pub proof fn new_state_is_sound() { claim State().has_all_sent() and State().has_sound_queue() }
