@@ -13,8 +13,6 @@ pub fn receive_all(edit state: State, wholesaler: Text, frames: [Frame]) -> Endi
   claim if (old state).has_sound_queue() { state.has_sound_queue() }
 
   for frame in frames {
-    invariant if (old state).has_sound_queue() { state.has_sound_queue() }
-
     receive(edit state, wholesaler, frame) catch ending { return ending }
   }
 

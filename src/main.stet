@@ -11,9 +11,13 @@ import server/saved_state
 import server/saved_state_disk
 import ./connections { serve }
 import ./office
+import ./office_queue
 import ./protocol
-import ./state { database }
+import ./state { State, database }
 import ./wholesaler
+
+// **Nothing but an acknowledgment takes an item from the queue.**
+claim never uses State.set_acknowledged except [office_queue.acknowledge]
 
 data Options is cli.Cli {
   listen: net.Address,  // where wholesalers connect

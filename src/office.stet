@@ -12,6 +12,11 @@ import ./refusals { Refusal }
 import ./state { database }
 
 pub fn talk(edit connection: Connection, tokens: config.Tokens, wholesalers: [Text]) {
+  // **The office can't acknowledge past an item that was fetched on this connection.**
+  claim before office_queue.acknowledge(_, _, shown) {
+    shown == 0 or any office_queue.fetch(_) returned items { items.last()?.id == some(shown) }
+  }
+
   connection.mark_idle()
   token =
     protocol.parse_office_login(connection.read_line(max_line_size)) else fail Ending.malformed
