@@ -41,8 +41,14 @@ pub fn Arrivals.add(edit self, span: Span) {
     @includes(number) == ((old self).includes(number) or span.first <= number <= span.last)
   }
 
+  claim @holes.size <= old @holes.size + 1
+
   var left = List<Span>()
-  for hole in @holes {
+  for at, hole in @holes {
+    // Only a hole that has the whole span inside it is split in two.
+    invariant left.size <= at
+      or (left.size == at + 1 and at > 0 and span.last < @holes[at - 1].last)
+
     if hole.first < span.first {
       left.push(Span { first: hole.first, last: min(hole.last, span.first - 1) })
     }

@@ -10,9 +10,21 @@ const max_holes = 1_000
 
 // Takes the frames up to the first that ends the session, and returns that ending.
 pub fn receive_all(edit state: State, wholesaler: Text, frames: [Frame]) -> Ending? {
+  // **The frames before an ending all count, and the rest leave no trace.**
+  claim any count in 0..frames.size + 1 {
+    takes_just(old state, state, wholesaler, frames[..count])
+      and if result is some(ending) {
+        count < frames.size and is_deserved(ending, frames[count], state, wholesaler)
+      } else {
+        count == frames.size
+      }
+  }
+
   claim if (old state).has_sound_queue() { state.has_sound_queue() }
 
-  for frame in frames {
+  for at, frame in frames {
+    invariant takes_just(old state, state, wholesaler, frames[..at])
+
     receive(edit state, wholesaler, frame) catch ending { return ending }
   }
 
@@ -25,6 +37,7 @@ fn receive(edit state: State, wholesaler: Text, frame: Frame) {
   // **A used number without a repeat mark ends the session,** and nothing else is called too low.
   claim (fails :too_low(_)) == (frame is :message(:new, number, _) and had.includes(number))
   claim if fails { identical(state, old state) }
+  claim if fails ending { is_deserved(ending, frame, state, wholesaler) }
 
   // **A number that has arrived never brings a second message.**
   claim if frame is :message(_, number, _) and had.includes(number) { identical(state, old state) }
@@ -35,6 +48,19 @@ fn receive(edit state: State, wholesaler: Text, frame: Frame) {
   }
 
   claim if frame.span().first == had.next() { succeeds }
+
+  // **An order or a confirmation that's accepted is in the journal,** even if it came as a repeat.
+  claim if frame is :message(_, number, message) and message is not :offer(_, _) and succeeds {
+    state.received.row((wholesaler, number)) == some(message)
+  }
+
+  // The journal gains nothing but the frame's own message.
+  claim every number: Int {
+    if state.received.row((wholesaler, number)) != (old state).received.row((wholesaler, number)) {
+      (old state).received.row((wholesaler, number)) is none
+        and carries(frame, number, state.received.row((wholesaler, number)))
+    }
+  }
 
   // Just the frame's own numbers are added to those that have arrived.
   claim if succeeds {
@@ -145,6 +171,64 @@ fn rising(numbers: [Int]) -> List<Int> {
   }
 
   numbers.sorted()
+}
+
+// Whether a change has taken in all of these frames, and nothing else.
+spec fn takes_just(before: State, after: State, wholesaler: Text, frames: [Frame]) -> Bool {
+  had = before.session(wholesaler).arrivals
+  numbers_are_added = every number: Int {
+    after.session(wholesaler).arrivals.includes(number)
+      == (had.includes(number) or is_covered(frames, number))
+  }
+
+  // Only a repeat may have a number that came before it, even in the same batch.
+  none_is_too_low = every at, frame in frames {
+    if frame is :message(:new, number, _) {
+      not had.includes(number) and not is_covered(frames[..at], number)
+    }
+  }
+
+  // The only message that's ever dropped is the repeat of an offer that a gap has skipped.
+  all_are_journaled = every at, frame in frames {
+    if frame is :message(_, number, message)
+        and after.received.row((wholesaler, number)) != some(message) {
+      message is :offer(_, _) and (had.includes(number) or is_covered(frames[..at], number))
+    }
+  }
+
+  none_is_made_up = every number: Int {
+    journaled = after.received.row((wholesaler, number))
+    journaled == before.received.row((wholesaler, number))
+      or any frame in frames { carries(frame, number, journaled) }
+  }
+
+  numbers_are_added and none_is_too_low and all_are_journaled and none_is_made_up
+}
+
+spec fn carries(frame: Frame, number: Int, row: Message?) -> Bool {
+  frame is :message(_, its_number, message) and its_number == number and row == some(message)
+}
+
+spec fn is_covered(frames: [Frame], number: Int) -> Bool {
+  any frame in frames { frame.span().first <= number <= frame.span().last }
+}
+
+// Whether README.md gives this frame that ending. The limits are its own, and not the code's.
+spec fn is_deserved(ending: Ending, frame: Frame, state: State, wholesaler: Text) -> Bool {
+  session = state.session(wholesaler)
+  match (ending, frame) {
+    (:too_low(unused), :message(:new, number, _)) =>
+      unused == session.arrivals.end and session.arrivals.includes(number)
+    (:conflict(named), :message(:repeat, number, message)) => named == number
+      and session.arrivals.includes(number)
+      and match state.received.row((wholesaler, number)) {
+        some(original) => message != original
+        none => message is not :offer(_, _)
+      }
+    (:too_far_ahead, _) => frame.span().first > session.arrivals.next()
+      and (session.held >= 10_000 or session.arrivals.holes.size >= 1_000)
+    else => false
+  }
 }
 
 // Whether the queue's new entries are the wholesaler's journaled messages from `start` up to but
