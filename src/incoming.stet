@@ -1,5 +1,6 @@
 // Journals what a wholesaler sends, and queues each message for the office once every number before
 // it has arrived. Both happen in one change, so a crash can't come between them.
+import ./counting { count_between, counts_add_up, counts_agree, counts_insert, counts_list }
 import ./endings { Ending }
 import ./messages { Frame, Message, NextNumber }
 import ./state { Entry, Journal, State }
@@ -21,6 +22,7 @@ pub fn receive_all(edit state: State, wholesaler: Text, frames: [Frame]) -> Endi
   }
 
   claim if (old state).has_sound_queue() { state.has_sound_queue() }
+  claim if (old state).has_sound_buffers() { state.has_sound_buffers() }
 
   for at, frame in frames {
     invariant takes_just(old state, state, wholesaler, frames[..at])
@@ -76,6 +78,7 @@ fn receive(edit state: State, wholesaler: Text, frame: Frame) {
   }
 
   claim if (old state).has_sound_queue() { state.has_sound_queue() }
+  claim if (old state).has_sound_buffers() { state.has_sound_buffers() }
 
   var session = state.session(wholesaler)
   if frame is :message(mark, number, message) and session.arrivals.has(number) {
@@ -101,6 +104,24 @@ fn receive(edit state: State, wholesaler: Text, frame: Frame) {
 
   session.held -= enqueue(edit state, wholesaler, expected, session.arrivals.next())
   state.sessions.put(wholesaler, session)
+
+  // The other sessions' counts stand. This one's gains the message, and loses what was queued.
+  spec top = messages.max_number + 1
+  prove every other: Text {
+    if other != wholesaler and (old state).has_sound_buffer(other) { state.has_sound_buffer(other) }
+  } by {
+    counts_agree((old state).received, state.received, other, state.next_in(other), top)
+  }
+
+  proof counts_add_up(state.received, wholesaler, expected, state.next_in(wholesaler), top)
+  proof counts_insert(
+    (old state).received,
+    state.received,
+    wholesaler,
+    expected,
+    top,
+    frame.span().first,
+  )
 }
 
 // If the number came in a gap, there's no original, and it can only have been an offer.
@@ -111,8 +132,10 @@ fn is_repeat_of(message: Message, original: Message?) -> Bool {
 // Queues the journaled messages from `start` up to but not including `stop`, and counts them.
 fn enqueue(edit state: State, wholesaler: Text, start: NextNumber, stop: NextNumber) -> Size {
   claim queues_in_order(old state, state, wholesaler, start, stop)
+  claim result == count_between(state.received, wholesaler, start, stop)
 
   due = rising(journaled_numbers(state.received, wholesaler, start, stop))
+  proof counts_list(state.received, wholesaler, start, stop, due)
   last_id = state.queue.size()
   for at, number in due {
     invariant state.queue.count_in(:all) == last_id + at

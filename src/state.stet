@@ -2,6 +2,7 @@
 import server/saved_state
 import server/store
 import ./arrivals { Arrivals }
+import ./counting { count_between }
 import ./messages { Message, NextNumber, Number }
 
 // A wholesaler's session, which outlives its connections.
@@ -94,6 +95,7 @@ pub State is saved_state.Stored {
     if not tx.skips_proof {
       proved require if before.has_all_sent() { after.has_all_sent() }
       proved require if before.has_sound_queue() { after.has_sound_queue() }
+      proved require if before.has_sound_buffers() { after.has_sound_buffers() }
     }
   }
 }
@@ -160,4 +162,20 @@ pub spec fn State.has_queued(self, wholesaler: Text, number: Int) -> Bool {
   }
 }
 
-pub proof fn new_state_is_sound() { claim State().has_all_sent() and State().has_sound_queue() }
+// **A session's count of held messages is right,** and it knows that each message has arrived.
+pub spec fn State.has_sound_buffers(self) -> Bool {
+  every wholesaler: Text { @has_sound_buffer(wholesaler) }
+}
+
+pub spec fn State.has_sound_buffer(self, wholesaler: Text) -> Bool {
+  session = @session(wholesaler)
+  session.held
+      == count_between(@received, wholesaler, session.arrivals.next(), messages.max_number + 1)
+    and every number: Int {
+      if @received.row((wholesaler, number)) is not none { session.arrivals.includes(number) }
+    }
+}
+
+pub proof fn new_state_is_sound() {
+  claim State().has_all_sent() and State().has_sound_queue() and State().has_sound_buffers()
+}
