@@ -9,14 +9,13 @@ import ./connections { max_line_size }
 import ./endings { Ending }
 import ./incoming
 import ./login { Ticket }
-import ./messages { Frame, Mark, NextNumber, Span }
+import ./messages { Frame, NextNumber }
+import ./outbox { Outbox, Page }
 import ./protocol { Request }
 import ./replay
 import ./state { database }
 
-const page_size = 256   // How many numbers are sent in one turn.
 const batch_size = 256  // How many frames are received in one turn.
-const max_waiting_resends = 10_000
 
 // How much a wholesaler can write while it isn't reading what it's sent.
 const max_unread_input = 8 << 20
@@ -25,9 +24,7 @@ const max_unread_input = 8 << 20
 // compares numbers again.
 type Link {
   ticket: Ticket,
-  // The wholesaler has been told of all lower numbers, so those can only be sent as repeats.
-  next_new: NextNumber,
-  resends: Deque<Span> = Deque(),
+  outbox: Outbox,
   // Every lower number that the server is missing has been asked for.
   next_unasked: NextNumber = 1,
 }
@@ -35,13 +32,7 @@ type Link {
 pub fn talk(edit connection: Connection, tokens: config.Tokens) {
   var link = log_in(edit connection, tokens)
   loop {
-    // Resends go first, or the wholesaler would have to hold the new messages until they were done.
-    if link.resends.is_empty() {
-      link.send_new(edit connection)
-    } else {
-      link.resend(edit connection)
-    }
-
+    link.send_page(edit connection)
     line = link.next_line(edit connection) else continue
     link.handle(edit connection, protocol.parse_request(line) else fail Ending.malformed)
   }
@@ -56,7 +47,7 @@ fn log_in(edit connection: Connection, tokens: config.Tokens) -> Link {
   })
 
   send(edit connection, "WELCOME {session.next_out} {session.arrivals.next()}\n")
-  var link = Link { ticket, next_new: session.next_out }
+  var link = Link { ticket, outbox: Outbox(session.next_out) }
   link.ask_for_missing(edit connection, session.arrivals, 1, request.position.next_out)
   link
 }
@@ -67,11 +58,11 @@ fn log_in(edit connection: Connection, tokens: config.Tokens) -> Link {
 fn Link.next_line(self, edit connection: Connection) -> List<u8>? {
   news = database.watch(state => {
     session = @ticket.session(state) catch _ { return true }
-    session.next_out > @next_new
+    session.next_out > @outbox.next_new
   })
 
   connection.mark_idle()
-  connection.read_line_or(max_line_size, news.key, () => news.is_due() or not @resends.is_empty())
+  connection.read_line_or(max_line_size, news.key, () => news.is_due() or @outbox.has_resends())
 }
 
 fn Link.handle(edit self, edit connection: Connection, request: Request) {
@@ -83,12 +74,12 @@ fn Link.handle(edit self, edit connection: Connection, request: Request) {
     :heartbeat(theirs) => {
       session = @ticket.session(database.state())
       login.compare(session, theirs)
-      send(edit connection, "HEARTBEAT {@next_new} {session.arrivals.next()}\n")
+      send(edit connection, "HEARTBEAT {@outbox.next_new} {session.arrivals.next()}\n")
       @ask_for_missing(edit connection, session.arrivals, 1, theirs.next_out)
     }
-    :resend(span) => @add_resend(span)
+    :resend(span) => @outbox.add_resend(span)
     :logout => {
-      while not @resends.is_empty() { @resend(edit connection) }
+      while @outbox.has_resends() { @send_page(edit connection) }
       fail Ending.logout
     }
   }
@@ -135,40 +126,30 @@ fn Link.ask_for_missing(
 
 // ## Sending
 
-// Sends a page of what the office has posted since the login, if there's any left.
-fn Link.send_new(edit self, edit connection: Connection) {
-  next_out = @ticket.session(database.state()).next_out
-  if @next_new == next_out { return }
-  @next_new = @send_page(edit connection, Span { first: @next_new, last: next_out - 1 }, :new)
-}
+// Sends the outbox's next page, if it has one.
+fn Link.send_page(edit self, edit connection: Connection) {
+  // **A page that leaves the outbox is written to the connection,** whole and with its own mark.
+  claim before replay.frames(_, _, span, mark, _) {
+    any Outbox.next_page(_, _) returned taken { taken == some(Page { span, mark }) }
+  }
 
-// A number that's journaled but not yet sent is refused too. It would go out as new after its
-// repeat, and the wholesaler would have to end the session.
-fn Link.add_resend(edit self, span: Span) {
-  if span.last >= @next_new { fail Ending.too_high(@next_new) }
-  if @resends.size >= max_waiting_resends { fail Ending.busy }
-  @resends.push_back(span)
-}
+  claim before send(_, text) {
+    any replay.frames(_, _, _, _, _) returned made { text == lines_of(made) }
+  }
 
-// Sends a page of the oldest resend that's waiting.
-fn Link.resend(edit self, edit connection: Connection) {
-  span = @resends.pop_front() else return
-  next = @send_page(edit connection, span, :repeat)
-  if next <= span.last { @resends.push_front(Span { first: next, last: span.last }) }
-}
+  claim if succeeds and Outbox.next_page returned some(_) { send.calls.size == 1 }
 
-// Sends the start of the span, and returns the first number that it didn't reach.
-fn Link.send_page(self, edit connection: Connection, span: Span, mark: Mark) -> NextNumber {
-  page = Span { first: span.first, last: min(span.last, span.first + page_size - 1) }
+  page = @outbox.next_page(@ticket.session(database.state()).next_out) else return
   now = Clock.now()
   frames = store.read_state(database.state(), state => {
     _ = @ticket.session(state)
-    replay.frames(state.sent, @ticket.wholesaler, page, mark, now)
+    replay.frames(state.sent, @ticket.wholesaler, page.span, page.mark, now)
   })
 
-  send(edit connection, frames.map(frame => frame.line()).join(""))
-  page.last + 1
+  send(edit connection, lines_of(frames))
 }
+
+fn lines_of(frames: [Frame]) -> Text { frames.map(frame => frame.line()).join("") }
 
 // With a plain send, two sides that both resend before they read would wait for each other.
 fn send(edit connection: Connection, lines: Str) {
