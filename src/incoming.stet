@@ -2,6 +2,7 @@
 // it has arrived. Both happen in one change, so a crash can't come between them.
 import ./counting { count_between, counts_add_up, counts_agree, counts_insert, counts_list }
 import ./endings { Ending }
+import ./isolation { only_affects }
 import ./messages { Frame, Message, NextNumber }
 import ./state { Entry, Journal, State }
 
@@ -21,6 +22,9 @@ pub fn receive_all(edit state: State, wholesaler: Text, frames: [Frame]) -> Endi
       }
   }
 
+  // **A wholesaler's frames leave every other session alone.**
+  claim only_affects(old state, state, wholesaler)
+
   claim if (old state).has_sound_queue() { state.has_sound_queue() }
   claim if (old state).has_sound_buffers() { state.has_sound_buffers() }
 
@@ -33,7 +37,7 @@ pub fn receive_all(edit state: State, wholesaler: Text, frames: [Frame]) -> Endi
   none
 }
 
-fn receive(edit state: State, wholesaler: Text, frame: Frame) {
+pub fn receive(edit state: State, wholesaler: Text, frame: Frame) {
   spec had = (old state).session(wholesaler).arrivals
 
   // **A used number without a repeat mark ends the session,** and nothing else is called too low.
@@ -79,6 +83,7 @@ fn receive(edit state: State, wholesaler: Text, frame: Frame) {
 
   claim if (old state).has_sound_queue() { state.has_sound_queue() }
   claim if (old state).has_sound_buffers() { state.has_sound_buffers() }
+  claim only_affects(old state, state, wholesaler)
 
   var session = state.session(wholesaler)
   if frame is :message(mark, number, message) and session.arrivals.has(number) {

@@ -1,5 +1,6 @@
 // Comparing numbers when a wholesaler logs in.
 import ./endings { Ending }
+import ./isolation { only_affects }
 import ./messages { NextNumber, Number }
 import ./state { Session, State }
 
@@ -74,6 +75,8 @@ pub fn log_in(edit state: State, wholesaler: Str, theirs: Position) -> (Ticket, 
       and result.0.wholesaler == wholesaler
       and result.0.is_current(state)
   }
+
+  claim only_affects(old state, state, wholesaler)
 
   var session = state.session(wholesaler)
   compare(session, theirs)

@@ -12,12 +12,18 @@ import server/saved_state_disk
 import ./connections { serve }
 import ./office
 import ./office_queue
+import ./outgoing
 import ./protocol
 import ./state { State, database }
 import ./wholesaler
 
 // **Nothing but an acknowledgment takes an item from the queue.**
 claim never uses State.set_acknowledged except [office_queue.acknowledge]
+
+// **Only the office's connections can fetch, acknowledge or post.**
+claim never uses office_queue.fetch except [office.talk]
+claim never uses office_queue.acknowledge except [office.talk]
+claim never uses outgoing.post except [office.talk]
 
 data Options is cli.Cli {
   listen: net.Address,  // where wholesalers connect

@@ -12,6 +12,8 @@ import ./refusals { Refusal }
 import ./state { database }
 
 pub fn talk(edit connection: Connection, tokens: config.Tokens, wholesalers: [Text]) {
+  claim before run(_, _, _, _) { connections.authenticate returned _ }
+
   // **The office can't acknowledge past an item that was fetched on this connection.**
   claim before office_queue.acknowledge(_, _, shown) {
     shown == 0 or any office_queue.fetch(_) returned items { items.last()?.id == some(shown) }

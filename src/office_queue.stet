@@ -1,5 +1,6 @@
 // The office's side of its queue. Fetching removes nothing, so an item is shown again until it's
 // acknowledged.
+import ./isolation { are_alike_for }
 import ./messages { Message }
 import ./refusals { Refusal }
 import ./state { Entry, State }
@@ -83,6 +84,8 @@ pub fn acknowledge(edit state: State, id: Size, last_shown: Int) {
 
   // **Nothing leaves the queue unseen or unacknowledged.**
   claim state.acknowledged() <= max((old state).acknowledged(), min(id, last_shown))
+
+  claim every wholesaler: Text { are_alike_for(old state, state, wholesaler) }
 
   if id <= state.acknowledged() { return }
   if id > last_shown { fail Refusal.not_fetched }

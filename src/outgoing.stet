@@ -1,5 +1,6 @@
 // Numbering and journaling the messages that the office sends. That doesn't depend on whether the
 // wholesaler is connected.
+import ./isolation { only_affects }
 import ./messages { Message, Number }
 import ./refusals { Refusal }
 import ./state { Session, State }
@@ -14,6 +15,7 @@ pub fn post(edit state: State, wholesaler: Str, key: SendKey, message: Message) 
 
   claim if succeeds { state.sent.row((wholesaler, result)) == some(message) }
   claim if fails { identical(state, old state) }
+  claim only_affects(old state, state, wholesaler)
 
   // **A message with a new key is accepted,** unless it confirms nothing or no number is left.
   claim if keyed is none {

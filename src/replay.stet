@@ -1,5 +1,5 @@
 // Turns a range of the journal into the frames that a wholesaler is sent.
-import ./messages { Frame, Mark, Message, Span }
+import ./messages { Frame, Mark, Message, NextNumber, Span }
 import ./state { Journal }
 
 fn has_expired(message: Message, now: Moment) -> Bool {
@@ -32,8 +32,11 @@ pub fn frames(
     }
   }
 
+  claim result == replayed(journal, wholesaler, span.first, span.last + 1, mark, now)
+
   var found = List<Frame>()
   for number in span.first..span.last + 1 {
+    invariant found == replayed(journal, wholesaler, span.first, number, mark, now)
     invariant is_unbroken(found, span.first, number - 1)
     invariant every frame in found { is_faithful(frame, journal, wholesaler, mark, now) }
 
@@ -75,4 +78,40 @@ spec fn is_faithful(
       journal.row((wholesaler, number)) is some(:offer(expires, _)) and expires <= now
     }
   }
+}
+
+// What `frames` returns, in a form that lets a proof compare two calls. It follows the code, so
+// it's the other claims that show the frames to be right.
+pub spec fn replayed(
+  journal: Journal,
+  wholesaler: Text,
+  start: NextNumber,
+  stop: NextNumber,
+  mark: Mark,
+  now: Moment,
+) -> [Frame] {
+  if stop <= start { return [] }
+  number = stop - 1
+  earlier = replayed(journal, wholesaler, start, number, mark, now)
+  if journal.row((wholesaler, number)) is some(message) and not has_expired(message, now) {
+    earlier + [:message(mark, number, message)]
+  } else if earlier.last() is some(:gap(run)) and run.first < number {
+    earlier[..earlier.size - 1] + [:gap(Span { first: run.first, last: number })]
+  } else {
+    earlier + [:gap(Span { first: number, last: number })]
+  }
+}
+
+pub proof fn ignores_other_sessions(
+  a: Journal,
+  b: Journal,
+  wholesaler: Text,
+  start: NextNumber,
+  stop: NextNumber,
+  mark: Mark,
+  now: Moment,
+) {
+  require every number: Int { a.row((wholesaler, number)) == b.row((wholesaler, number)) }
+  claim replayed(a, wholesaler, start, stop, mark, now)
+    == replayed(b, wholesaler, start, stop, mark, now)
 }

@@ -30,12 +30,22 @@ type Link {
 }
 
 pub fn talk(edit connection: Connection, tokens: config.Tokens) {
+  // **A connection only acts for the owner of its token.**
+  claim before login.log_in(_, name, _) { is_signed_in(name) }
+  claim before Ticket.session(ticket, _) { is_signed_in(ticket.wholesaler) }
+  claim before incoming.receive_all(_, name, _) { is_signed_in(name) }
+  claim before replay.frames(_, name, _, _, _) { is_signed_in(name) }
+
   var link = log_in(edit connection, tokens)
   loop {
     link.send_page(edit connection)
     line = link.next_line(edit connection) else continue
     link.handle(edit connection, protocol.parse_request(line) else fail Ending.malformed)
   }
+}
+
+spec fn is_signed_in(name: Str) -> Bool {
+  any connections.authenticate(_, _, _) returned owner { owner == name }
 }
 
 fn log_in(edit connection: Connection, tokens: config.Tokens) -> Link {
