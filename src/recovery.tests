@@ -1,8 +1,9 @@
 // Whole mornings of trade, in which connections drop and the server crashes. The wholesalers here
 // are written from README.md alone, and call none of the server's code.
 import tasks
-import server/scenarios { connect_to, power_loss, start, wait }
-import ./scenes { log_in, log_in_office, offer, post, send, with_server }
+import time
+import server/scenarios { connect_to, move_clock, power_loss, start }
+import ./scenes { log_in, log_in_office, post, send, send_text, with_server }
 
 with scenarios
 
@@ -11,10 +12,18 @@ data Wholesaler {
   is_connected: Bool = false,
   sent: List<Text> = [],
   received: List<Text> = [],  // It has "skipped" for each number that came in a gap.
+  lines_until_drop: Int? = none,
+  // The rest is what the tests judge the server by.
+  posted: List<Text> = [],              // What the office has sent to it.
+  delivered: Set<Int> = Set(),          // Its numbers that have reached the server in a message.
+  skipped: Set<Int> = Set(),            // Those that have reached it in a gap.
+  gap_times: Map<Int, Moment> = Map(),  // When each of the server's numbers was skipped.
+  heard: List<Text> = [],
 }
 
-fn Wholesaler.connect(edit self) {
+fn Wholesaler.connect(edit self, lines_until_drop: Int? = none) {
   @is_connected = true
+  @lines_until_drop = lines_until_drop
   @answer(log_in(@name, @sent.size + 1, @received.size + 1))
 }
 
@@ -24,47 +33,94 @@ fn Wholesaler.disconnect(edit self) {
   connect_to(@name, 8090)
 }
 
+// Counts a line in either direction, and returns whether the connection lasts for it.
+fn Wholesaler.gets_through(edit self) -> Bool {
+  left = @lines_until_drop else return true
+  @lines_until_drop = left - 1
+  left > 0
+}
+
 fn Wholesaler.say(edit self, message: Text, is_lost: Bool) {
   @sent.push(message)
-  if @is_connected and not is_lost { @answer(send(@name, ["NEW {@sent.size} {message}"])) }
+  if @is_connected and not is_lost { @write(["NEW {@sent.size} {message}"]) }
+}
+
+// If the connection drops, the line that's being written loses its last character and its ending.
+fn Wholesaler.write(edit self, lines: [Text]) {
+  var text = ""
+  for line in lines {
+    if not @gets_through() {
+      _ = send_text(@name, text + line[..line.size - 1])
+      @disconnect()
+      return
+    }
+
+    text.add("{line}\n")
+    words = line.words().list()
+    if words[0] is "NEW" | "REPEAT" { @delivered.add(first_number(words)) }
+    if words[0] == "GAP" { @skipped.add(first_number(words)) }
+  }
+
+  @answer(send_text(@name, text))
 }
 
 fn Wholesaler.answer(edit self, lines: [Text]) {
   var replies = List<Text>()
   for line in lines {
+    if not @gets_through() { break }
+    @heard.push(line)
     words = line.words().list()
-    number = words.get(1)?.to_int() else panic("unexpected line: {line}")
+    number = first_number(words)
     match words[0] {
       "WELCOME" => if number > @received.size + 1 {
         replies.push("RESEND {@received.size + 1} {number - 1}")
       }
+      "HEARTBEAT" => expect number == @received.size + 1
       "RESEND" => {
         // They go backward, so that all but the last come early.
         for wanted in reverse number..last_number(words) + 1 {
           message = @sent[wanted - 1]
           replies.push(
-            if is_stale(message) { "GAP {wanted} {wanted}" } else { "REPEAT {wanted} {message}" }
+            if has_expired(message, now()) {
+              "GAP {wanted} {wanted}"
+            } else {
+              "REPEAT {wanted} {message}"
+            }
           )
         }
       }
       "NEW" | "REPEAT" => {
         expect number == @received.size + 1
-        @received.push(words[2..].join(" "))
+        message = words[2..].join(" ")
+        expect not has_expired(message, now())
+        @received.push(message)
       }
       "GAP" => {
         expect number == @received.size + 1
-        for _ in number..=last_number(words) { @received.push("skipped") }
+        for in_gap in number..=last_number(words) {
+          @gap_times[in_gap] = now()
+          @received.push("skipped")
+        }
       }
       else => panic("unexpected line: {line}")
     }
   }
 
-  if not replies.is_empty() { @answer(send(@name, [replies.join("\n")])) }
+  if not replies.is_empty() { @write(replies) }
+}
+
+fn first_number(words: [Str]) -> Int {
+  words.get(1)?.to_int() else panic("unexpected line: {words.join(" ")}")
 }
 
 fn last_number(words: [Str]) -> Int { words[2].to_int() else panic("a range has no end") }
 
-fn is_stale(message: Str) -> Bool { message.ends_with("stale") }
+fn now() -> Moment { Moment.from_ms(scenarios.checkpoint().at) }
+
+fn has_expired(message: Str, at: Moment) -> Bool {
+  ["OFFER", expires, ..] = message.words().list()[..] else return false
+  (time.parse(expires) else panic("an offer has no time")) <= at
+}
 
 // Fetches and acknowledges what's in the queue, and returns each item without its id.
 fn empty_queue() -> List<Text> {
@@ -77,71 +133,164 @@ fn empty_queue() -> List<Text> {
   lines[1..].map(line => line.words().list()[1..].join(" "))
 }
 
-// Whether the items have all that this wholesaler sent, once and in order, apart from stale offers.
+// Whether the items have all that this wholesaler sent, once and in order, apart from the offers
+// that expired before they got through.
 fn Wholesaler.is_all_in(self, items: [Text]) -> Bool {
-  due = List.filled_by(@sent.size, at => "{@name} {at + 1} {@sent[at]}")
-  items.filter(item => item.starts_with(@name) and not is_stale(item))
-    == due.filter(item => not is_stale(item))
+  due = List
+    .filled_by(@sent.size, at => at + 1)
+    .filter(number => @delivered.has(number) or not has_expired(@sent[number - 1], now()))
+  items.filter(item => item.starts_with(@name))
+    == due.map(number => "{@name} {number} {@sent[number - 1]}")
+}
+
+// All that the office sent, apart from the offers that had expired when they were skipped.
+fn Wholesaler.due_from_office(self) -> List<Text> {
+  List.filled_by(@posted.size, at => {
+    was_stale = @gap_times.get(at + 1) is some(then) and has_expired(@posted[at], then)
+    if was_stale { "skipped" } else { @posted[at] }
+  })
+}
+
+// The office confirms the wholesaler's latest order, which is refused unless that has been queued.
+fn confirm_latest_order(edit wholesaler: Wholesaler, serial: Int) {
+  order = (wholesaler.sent.find_last_where(it => it.starts_with("ORDER")) else return) + 1
+  is_queued = every number in 1..order + 1 {
+    wholesaler.delivered.has(number) or wholesaler.skipped.has(number)
+  }
+
+  message = "CONFIRM {order} lot {serial}"
+  reply = send("office", ["SEND {wholesaler.name} c{serial} {message}"])
+  if is_queued {
+    wholesaler.posted.push(message)
+    expect reply == ["SENT {wholesaler.posted.size}"]
+  } else {
+    expect reply == ["REFUSED no-such-order"]
+  }
 }
 
 type Who = ann | bo
-type Kind = order | lasting_offer | stale_offer
+type Kind = order | confirmation | lasting_offer | brief_offer | stale_offer
+type FewLines = Int where 0 <= it <= 10
 
 type Event =
-  | wholesaler_sends(Who, Kind, Bool)
+  | wholesaler_sends(Who, Kind, is_lost: Bool)
   | office_sends(Who, Kind)
   | disconnect(Who)
   | connect(Who)
+  | connect_and_drop(Who, FewLines)
   | office_fetches
+  | hour_passes
   | power_fails
 
 type Morning = List<Event> where it.size <= 30
 
+// Offers expire on the hour, so their words don't depend on how long the earlier events took.
 fn compose(kind: Kind, serial: Int) -> Text {
+  hour = Moment.from_ms(now().ms() / 1h.ms() * 1h.ms())
   match kind {
-    :order => "ORDER {serial}"
-    :lasting_offer => offer(1h, "{serial}")
-    :stale_offer => offer(-1s, "{serial} stale")
+    :order => "ORDER lot {serial}"
+    :confirmation => "CONFIRM 1 lot {serial}"
+    :lasting_offer => "OFFER {time.format(hour + 100h)} lot {serial}"
+    :brief_offer => "OFFER {time.format(hour + 1h)} lot {serial}"
+    :stale_offer => "OFFER {time.format(hour)} lot {serial}"
   }
+}
+
+data Market {
+  wholesalers: List<Wholesaler> = Who.all.map(who => Wholesaler { name: who.name }),
+  fetched: List<Text> = [],
+}
+
+fn Market.apply(edit self, event: Event, serial: Int) {
+  match event {
+    :wholesaler_sends(who, kind, is_lost) =>
+      @wholesalers[Int(who)].say(compose(kind, serial), is_lost)
+    :office_sends(who, :confirmation) => confirm_latest_order(edit @wholesalers[Int(who)], serial)
+    :office_sends(who, kind) => {
+      message = compose(kind, serial)
+      post(who.name, message)
+      @wholesalers[Int(who)].posted.push(message)
+    }
+    :disconnect(who) => @wholesalers[Int(who)].disconnect()
+    :connect(who) => @wholesalers[Int(who)].connect()
+    :connect_and_drop(who, lines) => {
+      @wholesalers[Int(who)].connect(lines)
+      @wholesalers[Int(who)].disconnect()
+    }
+    :office_fetches => @fetched += empty_queue()
+    :hour_passes => {
+      // They catch up first, so that each line is read in the hour that it was sent.
+      for edit wholesaler in @wholesalers {
+        if wholesaler.is_connected {
+          wholesaler.write(["HEARTBEAT {wholesaler.sent.size + 1} {wholesaler.received.size + 1}"])
+        }
+      }
+
+      move_clock(1h)
+    }
+    :power_fails => {
+      power_loss()
+      start([])
+      log_in_office()
+      for edit wholesaler in @wholesalers { wholesaler.disconnect() }
+    }
+  }
+}
+
+// Plays the events on a new server, lets everyone recover, and checks that each side has all that
+// the other sent. Returns the lines that Ann was told.
+fn play(events: [(Int, Event)]) -> List<Text> {
+  var market = Market {}
+  with_server(() => {
+    log_in_office()
+    for edit wholesaler in market.wholesalers { wholesaler.connect() }
+    for (serial, event) in events { market.apply(event, serial) }
+
+    for edit wholesaler in market.wholesalers { wholesaler.connect() }
+    market.fetched += empty_queue()
+    for wholesaler in market.wholesalers {
+      expect wholesaler.is_all_in(market.fetched)
+      expect wholesaler.received == wholesaler.due_from_office()
+    }
+  })
+
+  market.wholesalers[Int(Who.ann)].heard
+}
+
+fn numbered(events: [Event]) -> List<(Int, Event)> {
+  List.filled_by(events.size, at => (at, events[at]))
 }
 
 test "after any morning, each side has all that the other sent, once and in order" (
   events: Morning,
 ) {
-  with_server(() => {
-    var wholesalers = Who.all.map(who => Wholesaler { name: who.name })
-    var posted = List<(Text, Text)>(), fetched = List<Text>()
-    log_in_office()
-    for edit wholesaler in wholesalers { wholesaler.connect() }
+  _ = play(numbered(events))
+}
 
-    for serial, event in events {
-      match event {
-        :wholesaler_sends(who, kind, is_lost) =>
-          wholesalers[Int(who)].say(compose(kind, serial), is_lost)
-        :office_sends(who, kind) => {
-          message = compose(kind, serial)
-          post(who.name, message)
-          posted.push((who.name, if kind is :stale_offer { "skipped" } else { message }))
-        }
-        :disconnect(who) => wholesalers[Int(who)].disconnect()
-        :connect(who) => wholesalers[Int(who)].connect()
-        :office_fetches => fetched += empty_queue()
-        :power_fails => {
-          power_loss()
-          start([])
-          log_in_office()
-          for edit wholesaler in wholesalers { wholesaler.disconnect() }
-        }
-      }
-    }
+test "a recovery in both directions can drop at any line, and the next one finishes it" {
+  backlog = [Kind.order, :brief_offer, :confirmation, :lasting_offer]
+  var events: List<Event> = [:wholesaler_sends(:ann, :order, false), :disconnect(:ann)]
+  for kind in backlog { events.push(:office_sends(:ann, kind)) }
+  for kind in backlog { events.push(:wholesaler_sends(:ann, kind, true)) }
+  events.push(:connect_and_drop(:ann, each(0..=10)))
+  events.push(each(Event.hour_passes, :power_fails))
+  _ = play(numbered(events))
+}
 
-    for edit wholesaler in wholesalers { wholesaler.connect() }
-    fetched += empty_queue()
-    for wholesaler in wholesalers {
-      expect wholesaler.is_all_in(fetched)
-      expect wholesaler.received == posted.filter(it => it.0 == wholesaler.name).map(it => it.1)
-    }
-  })
+fn is_about_bo(event: Event) -> Bool {
+  match event {
+    :wholesaler_sends(who, _, _)
+      | :office_sends(who, _)
+      | :disconnect(who)
+      | :connect(who)
+      | :connect_and_drop(who, _) => who == :bo
+    :office_fetches | :hour_passes | :power_fails => false
+  }
+}
+
+test "Ann is told the same in any morning, whether or not Bo trades" (events: Morning) {
+  all = numbered(events)
+  expect play(all) == play(all.filter(it => not is_about_bo(it.1)))
 }
 
 // The rest run many times, with a crash, a power loss or a bad disk at each write in turn.
