@@ -15,9 +15,7 @@ pub fn talk(edit connection: Connection, tokens: config.Tokens, wholesalers: [Te
   claim before run(_, _, _, _) { connections.authenticate returned _ }
 
   // **The office can't acknowledge past an item that was fetched on this connection.**
-  claim before office_queue.acknowledge(_, _, shown) {
-    shown == 0 or any office_queue.fetch(_) returned items { items.last()?.id == some(shown) }
-  }
+  claim before office_queue.acknowledge(_, _, shown) { shown == 0 or was_fetched_last(shown) }
 
   connection.mark_idle()
   token =
@@ -27,6 +25,8 @@ pub fn talk(edit connection: Connection, tokens: config.Tokens, wholesalers: [Te
 
   var last_shown = 0  // The id of the last item that this connection has fetched.
   loop {
+    invariant last_shown == 0 or was_fetched_last(last_shown)
+
     connection.mark_idle()  // A shutdown doesn't wait for a connection that is between commands.
     command = protocol.parse_command(connection.read_line(max_line_size)) else fail Ending.malformed
     reply = run(edit connection, command, wholesalers, edit last_shown) catch Refusal(refusal) {
@@ -37,12 +37,26 @@ pub fn talk(edit connection: Connection, tokens: config.Tokens, wholesalers: [Te
   }
 }
 
+// Whether this is the id of the last item of some fetch so far.
+spec fn was_fetched_last(id: Int) -> Bool {
+  any office_queue.fetch(_) returned items { items.last()?.id == some(id) }
+}
+
 fn run(
   edit connection: Connection,
   command: Command,
   wholesalers: [Text],
   edit last_shown: Int,
 ) -> Text {
+  // **Just what the office asked for is acknowledged or posted.**
+  claim before office_queue.acknowledge(_, id, shown) {
+    command == :acknowledge(id) and shown == old last_shown
+  }
+
+  claim before outgoing.post(_, name, key, message) { command == :send(name, key, message) }
+
+  claim last_shown == old last_shown or was_fetched_last(last_shown)
+
   match command {
     :send(wholesaler, key, message) => {
       if not wholesalers.has(wholesaler) { fail Refusal.unknown_wholesaler }

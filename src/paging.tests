@@ -70,3 +70,19 @@ test "a slow reader gets each message as new, without the offers that expired as
     expect send("ann", []) == lines("NEW", posted, 1, 500) + ["GAP 501 502", "NEW 503 {order}"]
   })
 }
+
+test "a heartbeat during a resend doesn't count a new message that's still waiting behind it" {
+  with_server(() => {
+    log_in_office()
+    post_all(List.filled(257, offer(-1s, "tulips")))
+    _ = log_in("ann", 1, 1)
+
+    // The office's order is saved along with Ann's, between the pages. If the heartbeat counted it,
+    // Ann would ask for it, and be refused as too high.
+    set_disk_fault(:slow(2s))
+    _ = send("office", ["SEND ann late ORDER trolleys"])
+    expect send("ann", ["RESEND 1 257", "NEW 1 ORDER roses", "HEARTBEAT 2 1"]) == ["GAP 1 256"]
+    wait(10s)
+    expect send("ann", []) == ["GAP 257 257", "HEARTBEAT 258 2", "NEW 258 ORDER trolleys"]
+  })
+}

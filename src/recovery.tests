@@ -288,9 +288,34 @@ fn is_about_bo(event: Event) -> Bool {
   }
 }
 
-test "Ann is told the same in any morning, whether or not Bo trades" (events: Morning) {
+fn expect_bo_to_be_hidden(events: [Event]) {
   all = numbered(events)
   expect play(all) == play(all.filter(it => not is_about_bo(it.1)))
+}
+
+test "Ann is told the same in any morning, whether or not Bo trades" (events: Morning) {
+  expect_bo_to_be_hidden(events)
+}
+
+// A drawn morning seldom has Bo ahead of Ann at each kind of line that she's sent.
+test "Ann is told the same when Bo is ahead of her in both directions" {
+  var events = List<Event>()
+  for who in [Who.bo, :bo, :ann] {
+    for kind in Kind.all {
+      events.push(:wholesaler_sends(who, kind, kind is :confirmation | :stale_offer))
+      events.push(:office_sends(who, kind))
+    }
+
+    events.extend([
+      :hour_passes,
+      :disconnect(who),
+      :wholesaler_sends(who, :order, true),
+      :office_sends(who, :order),
+      :connect(who),
+    ])
+  }
+
+  expect_bo_to_be_hidden(events)
 }
 
 // The rest run many times, with a crash, a power loss or a bad disk at each write in turn.
@@ -308,6 +333,17 @@ test "whatever fails while two wholesalers order at once, each order is queued o
     log_in_office()
     fetched = empty_queue()
     expect wholesalers.all(wholesaler => wholesaler.is_all_in(fetched))
+  })
+}
+
+test "whatever fails, an order that a heartbeat has counted is safe for its wholesaler to forget" {
+  with_server(() => {
+    _ = log_in("ann", 1, 1)
+    reply = simulate(() => send("ann", ["NEW 1 ORDER a", "HEARTBEAT 2 1"]))
+
+    log_in_office()
+    left = empty_queue()
+    expect left == ["ann 1 ORDER a"] or (left == [] and not reply.has("HEARTBEAT 1 2"))
   })
 }
 

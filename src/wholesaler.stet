@@ -110,6 +110,14 @@ fn read_batch(edit connection: Connection, first: Frame) -> List<Frame> {
 }
 
 fn Link.receive(self, frames: [Frame]) -> Arrivals {
+  // **A connection that's been replaced can't add to the session.**
+  claim before incoming.receive_all(state, name, batch) {
+    @ticket.is_current(state) and name == @ticket.wholesaler and batch == frames
+  }
+
+  // **The connection only goes on if all of its frames were accepted.**
+  claim if succeeds { incoming.receive_all returned none }
+
   // The ending comes out as a result, since a failure would discard the good frames before it.
   (ending, session) = database.change(rules.no_caller(), (state, _) => {
     _ = @ticket.session(state)
