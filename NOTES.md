@@ -6,6 +6,7 @@ SPEC.md is a brief, so these were decided here.
 - **Who sends what?** Either side may send all three kinds. The office's queue gets a wholesaler's offers and confirmations as well as its orders.
 - **Do numbers start again each day?** No. A wholesaler has one session for good, and its journal is never trimmed. There's no quota either, so a wholesaler with a valid token can fill the disk, and then logins and writes get `BYE down`.
 - **What does it mean to end a session?** The connection closes, and the wholesaler may log in again at once with the right numbers. Nothing resets them.
+- **Should a short token be refused?** It isn't. One of under 16 bytes only gets a warning as the server starts, and behind a tunnel nothing limits guesses at it.
 
 ## What must always hold
 1. Every order that a wholesaler sends reaches the office's queue once, in the order of its session's numbers.
@@ -14,7 +15,8 @@ SPEC.md is a brief, so these were decided here.
 4. A resend never skips an order, a confirmation or an offer that still stands, and never sends an offer that has expired.
 5. A number that's too low and isn't marked as a repeat ends the session, and changes nothing.
 6. A number never comes to mean a second message, even after a crash or a power failure.
-7. A wholesaler reaches only its own session, and only the office reaches the queue.
+7. A wholesaler reaches only its own session, and only the office reaches the queue. Nothing that a wholesaler is told depends on another's trade.
+8. A line that's cut off before its ending is never acted on.
 
 ## Other rules
 - An offer has expired from the very moment that it names, by the server's clock as each page of 256 numbers is sent. Its time is passed on in UTC.

@@ -46,7 +46,7 @@ The office takes her orders, and confirms one.
     SENT 3
 
 ## The protocol
-A line is up to 2,048 bytes of UTF-8, with one space between words, and ends with LF or CR LF. A *message* is one of these, and either side may send any of them:
+A line is up to 2,048 bytes of UTF-8, with one space between words, and ends with LF or CR LF. The server discards a line that's cut off before its ending, and a client has to as well, since the start of an order can look like a smaller one. A *message* is one of these, and either side may send any of them:
 
 | Message | Meaning |
 |-|-|
@@ -102,14 +102,24 @@ A public address may try 30 wrong tokens of under 16 bytes, and then one every 2
 | `logout`, `denied`, `malformed`, `too-long`, `shutdown` | What they say |
 
 ## What's proved
-These are about the functions that decide, for calls that return, and take the store library's word for how its tables work.
-- **Resending.** The lines made for a range of the journal account for each of its numbers, once and in order. A gap covers only expired offers, and never an order or a confirmation. Each message is the one journaled under its number, and isn't an expired offer. Cutting a long resend into pages, choosing the repeat mark and writing the text are only tested.
-- **Receiving.** Each message or gap that's accepted adds to the queue just those journaled messages whose turn has now come, once each and in order. A number that has arrived never brings a second message. The next expected number is always accepted.
-- **Low numbers.** A message is refused as too low exactly when its number has arrived and it has no repeat mark, and then nothing changes. Comparing numbers turns away a wholesaler that's about to reuse one. Closing the connection is only tested.
-- **Missing ranges.** The ranges worked out between two numbers hold exactly those that haven't arrived. When they're asked for is only tested.
-- **The office.** A `SEND` with a key that's been used changes nothing. An acknowledgment removes nothing past its id, or past the last item shown. Keeping track of what was shown is only tested.
+The proofs cover calls that return, and take the store library's word for how its tables work.
+
+These hold on a new server and after every change, including any kind that's added later. Nothing reads through data that's already on disk to check them.
 - **History.** No change alters or removes a journaled message or a place in the queue.
+- **The queue** has each wholesaler's journaled messages once and in order, up to the first number that's missing, and has nothing else. The count of the messages that are held beyond that is right.
+- **The journal** has a message for every number that a session has given out, and for no other.
+
+These are about the functions that decide, and how connections call them.
+- **Receiving.** Of the messages and gaps that are read together, all count up to the first that's refused, and the rest add nothing. An order or confirmation that's accepted is in the journal as it was sent. A message is refused as too low exactly when its number has arrived and it has no repeat mark. The only other refusals are of a repeat that conflicts, and of something early when the session is at a limit. Closing the connection is only tested.
+- **Comparing numbers.** A login's or a heartbeat's numbers pass exactly when the wholesaler is past all of its own that have arrived, and claims none that the server hasn't given out. A login changes no numbers, and one that's refused changes nothing. A connection's messages are only taken while its login is the latest. That a heartbeat makes the comparison is only tested.
+- **Missing ranges.** The ranges worked out between two numbers hold exactly those that haven't arrived. When they're asked for is only tested.
+- **Resending.** A connection's pages of repeats join up to just the numbers that it asked for, in that order, and come before anything new. Its new pages join up too, and only have numbers past those that it was sent before. A page's lines account for each of its numbers, once and in order, and have the page's mark. A gap covers only expired offers, and never an order or a confirmation. Each message is the one journaled under its number, and isn't an expired offer. It's only tested that a connection starts from the number in its `WELCOME`, goes on until no page is left, and reads the clock for each.
+- **The office's messages.** A `SEND` with a new key takes the session's next number, unless it confirms no queued order or the numbers have run out. One with a used key changes nothing, and gets the earlier number if its message is the same. Refusing an unknown wholesaler is only tested.
+- **The office's queue.** A fetch finds the oldest unacknowledged items, up to 256, in order and with none left out, each with its own wholesaler's message. Only an acknowledgment removes items, and none past its id, or past what was fetched on that connection. Waiting for items is only tested.
+- **Keeping wholesalers apart.** A wholesaler's connection only logs in, receives and resends under the name that its token was found to have, and none of that changes another's session or journal. Those functions give the same answers and refusals whatever the others have traded. Only a connection that has logged in at the office's port can fetch, acknowledge or `SEND`. Checking a token is only tested, and so is that the lines made from those answers add nothing of another's. How long an answer takes isn't hidden, and nor is a full disk or port.
 
 The store also checks every change as it runs, and saves nothing if a session's numbers or the acknowledgments would go back, or if a message would be queued twice, out of turn or not at all.
 
-The rest is only tested: parsing, tokens, takeovers, fetching, timeouts, and recovery from crashes, power failures and bad disks. test/run.stet tries the built server with a full buffer, large resends in both directions, and 200 wholesalers at once.
+A resend or a fetch panics, and ends its connection, if a message is missing from the journal. The rules above say that none is, and it's proved that no page goes past the journal's end, as long as that never moves back. But no single proof rules those panics out.
+
+The rest is only tested: reading lines, including those that are cut, parsing and writing them, takeovers, timeouts, the limit on wrong tokens, and recovery from crashes, power failures and bad disks. test/run.stet tries the built server with a full buffer, large resends in both directions, 200 wholesalers at once, and more connections than it has room for.
