@@ -113,10 +113,10 @@ These are about the functions that decide, and how connections call them.
 - **Receiving.** Of the messages and gaps that are read together, all count up to the first that's refused, and the rest add nothing. An order or confirmation that's accepted is in the journal as it was sent. A message is refused as too low exactly when its number has arrived and it has no repeat mark. The only other refusals are of a repeat that conflicts, and of something early when the session is at a limit. Closing the connection is only tested.
 - **Comparing numbers.** A login's or a heartbeat's numbers pass exactly when the wholesaler is past all of its own that have arrived, and claims none that the server hasn't given out. A login changes no numbers, and one that's refused changes nothing. A connection's messages are only taken while its login is the latest. That a heartbeat makes the comparison is only tested.
 - **Missing ranges.** The ranges worked out between two numbers hold exactly those that haven't arrived. When they're asked for is only tested.
-- **Resending.** A connection's pages of repeats join up to just the numbers that it asked for, in that order, and come before anything new. Its new pages join up too, and only have numbers past those that it was sent before. A page's lines account for each of its numbers, once and in order, and have the page's mark. A gap covers only expired offers, and never an order or a confirmation. Each message is the one journaled under its number, and isn't an expired offer. It's only tested that a connection starts from the number in its `WELCOME`, goes on until no page is left, and reads the clock for each.
+- **Resending.** A connection's pages of repeats join up to just the numbers that it asked for, in that order, and come before anything new. Its new pages join up too, and only have numbers past those that it was sent before. A page's lines account for each of its numbers, once and in order, and have the page's mark. A gap covers only expired offers, and never an order or a confirmation. Each message is the one journaled under its number, and isn't an expired offer. It's only tested that a connection starts from the number in its `WELCOME`, passes on each `RESEND`, goes on until no page is left, and reads the clock for each.
 - **The office's messages.** A `SEND` with a new key takes the session's next number, unless it confirms no queued order or the numbers have run out. One with a used key changes nothing, and gets the earlier number if its message is the same. Refusing an unknown wholesaler is only tested.
 - **The office's queue.** A fetch finds the oldest unacknowledged items, up to 256, in order and with none left out, each with its own wholesaler's message. Only an acknowledgment removes items, and none past its id, or past what was fetched on that connection. Waiting for items is only tested.
-- **Keeping wholesalers apart.** A wholesaler's connection only logs in, receives and resends under the name that its token was found to have, and none of that changes another's session or journal. Those functions give the same answers and refusals whatever the others have traded. Only a connection that has logged in at the office's port can fetch, acknowledge or `SEND`. Checking a token is only tested, and so is that the lines made from those answers add nothing of another's. How long an answer takes isn't hidden, and nor is a full disk or port.
+- **Keeping wholesalers apart.** A wholesaler's connection only logs in, receives and resends under the name that its token was found to have, and none of that changes another's session or journal. A login, each message or gap, and each page gets the same answer or refusal, whatever the others have traded. Only a connection that has logged in at the office's port can fetch, acknowledge or `SEND`. Checking a token is only tested, and so is that the lines made from those answers add nothing of another's. How long an answer takes isn't hidden, and nor is a full disk or port.
 
 The store also checks every change as it runs, and saves nothing if a session's numbers or the acknowledgments would go back, or if a message would be queued twice, out of turn or not at all.
 

@@ -12,7 +12,10 @@ import ./refusals { Refusal }
 import ./state { database }
 
 pub fn talk(edit connection: Connection, tokens: config.Tokens, wholesalers: [Text]) {
-  claim before run(_, _, _, _) { connections.authenticate returned _ }
+  // **Nothing is fetched, acknowledged or posted until the token has been accepted.**
+  claim before office_queue.fetch(_) { connections.authenticate returned _ }
+  claim before office_queue.acknowledge(_, _, _) { connections.authenticate returned _ }
+  claim before outgoing.post(_, _, _, _) { connections.authenticate returned _ }
 
   // **The office can't acknowledge past an item that was fetched on this connection.**
   claim before office_queue.acknowledge(_, _, shown) { shown == 0 or was_fetched_last(shown) }
@@ -25,8 +28,6 @@ pub fn talk(edit connection: Connection, tokens: config.Tokens, wholesalers: [Te
 
   var last_shown = 0  // The id of the last item that this connection has fetched.
   loop {
-    invariant last_shown == 0 or was_fetched_last(last_shown)
-
     connection.mark_idle()  // A shutdown doesn't wait for a connection that is between commands.
     command = protocol.parse_command(connection.read_line(max_line_size)) else fail Ending.malformed
     reply = run(edit connection, command, wholesalers, edit last_shown) catch Refusal(refusal) {
