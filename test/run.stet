@@ -136,6 +136,20 @@ fn morning_rush(port: Int) {
   }
 }
 
+// Ann stalls in a resend on more connections than the server has room for, one after another.
+fn abandon_resends(port: Int) {
+  var abandoned = List<Client>()
+  for _ in 0..100 {
+    var ann = connect(port, "{token("ann")} 17002 1", "WELCOME 10001 17002")
+    ann.send(["RESEND 1 10000"])
+    ann.expect_line("REPEAT 1 ORDER {details(1)}")
+    _ = tasks.sleep(50ms)  // The server fills the socket's buffers in this time.
+    abandoned.push(take ann)
+  }
+
+  _ = connect(port, "{token("w0")} 51 1", "WELCOME 1 51")
+}
+
 // The server has too few file descriptors for every wholesaler.
 fn fill_every_slot(port: Int) {
   var admitted = List<Client>()
@@ -180,6 +194,7 @@ fn main() {
   stop_server(second)
 
   third = start_server(port, [exec.ResourceLimit { resource: :files, soft: 200, hard: 200 }])
+  timed("abandoned resends", () => abandon_resends(port))
   timed("full house", () => fill_every_slot(port))
   stop_server(third)
 }
