@@ -1,19 +1,34 @@
 // What becomes of a connection that isn't being read, once its wholesaler logs in on another. All
 // wholesalers share the port's slots, so the server mustn't wait for it.
-import server/scenarios { wait, write_bytes }
+import server/scenarios { set_disk_fault, wait, write_bytes }
 import ./scenes { log_in, log_in_office, post, send, token, with_server }
 
 with scenarios
 
 const socket_capacity = 64 << 10  // A scene's sends wait once this much is unread.
 
-fn write_without_reading(connection: Str, text: Str) { _ = write_bytes(connection, text, 0s) }
+// Its repeat is a line of 512 bytes.
+const order: Text = "ORDER {"x".repeat(496)}"
+const repeats_that_fit = socket_capacity / 512
 
-// If the server were still holding Ann's first connection, reading it would let more through than
-// the socket had room for.
-fn expect_takeover_to_free_connection(next_out: Int) {
-  expect send("second", ["LOGIN {token("ann")} {next_out} 1"])[0].starts_with("WELCOME ")
-  wait(200ms)
+// Ann and the office each send the other one order.
+fn begin_trading() {
+  log_in_office()
+  post("ann", order)
+  _ = log_in("ann", 1, 1)
+  expect send("ann", ["NEW 1 ORDER roses"]) == []
+}
+
+// Ann asks for just enough repeats to fill her socket, writes these lines, and reads nothing.
+fn stall(lines: Str) {
+  expect write_bytes("ann", "RESEND 1 1\n".repeat(repeats_that_fit) + lines, 0s).bytes().is_empty()
+  wait(1s)
+}
+
+// If the server were still holding Ann's first connection, reading it would let more through.
+fn expect_takeover_to_free_connection(time_limit: Duration) {
+  expect send("second", ["LOGIN {token("ann")} 9 1"])[0].starts_with("WELCOME ")
+  wait(time_limit)
   left = write_bytes("ann", "", 1s)
   expect left.is_closed()
   expect left.bytes().size <= socket_capacity
@@ -21,11 +36,64 @@ fn expect_takeover_to_free_connection(next_out: Int) {
 
 test "a takeover ends a connection that has stalled in a resend" {
   with_server(() => {
-    log_in_office()
-    post("ann", "ORDER {"x".repeat(1_000)}")
-    _ = log_in("ann", 1, 1)
-    write_without_reading("ann", "RESEND 1 1\n".repeat(100))
-    wait(1s)
-    expect_takeover_to_free_connection(1)
+    begin_trading()
+    stall("RESEND 1 1\n")
+    expect_takeover_to_free_connection(200ms)
+  })
+}
+
+// What can make a running server write to a wholesaler that has logged in.
+type Cause = request(Text) | office_sends | disk_fails | silence | takeover
+
+test "a takeover frees the old connection, whichever line the server is waiting to write" {
+  with_server(() => {
+    begin_trading()
+    cause = each(
+      Cause.request("RESEND 1 1"),
+      :request("RESEND 1 1\nLOGOUT"),
+      :request("HEARTBEAT 2 1"),
+      :request("NEW 3 ORDER early"),
+      :request("NEW 1 ORDER low"),
+      :request("LOGOUT"),
+      :request("HELLO\nHELLO"),
+      :request("x".repeat(3_000)),
+      :office_sends,
+      :disk_fails,
+      :silence,
+      :takeover,
+    )
+    match cause {
+      :request(lines) => stall("{lines}\n")
+      :office_sends => {
+        stall("")
+        post("ann", "ORDER buckets")
+      }
+      :disk_fails => {
+        set_disk_fault(:full)
+        stall("NEW 2 ORDER lilies\n")
+        set_disk_fault(:ok)
+      }
+      :silence => {
+        stall("")
+        wait(60s)
+      }
+      :takeover => stall("")
+    }
+
+    expect_takeover_to_free_connection(2s)
+  })
+}
+
+test "a slow reader that hasn't been replaced gets all of its resend, and its goodbye" {
+  with_server(() => {
+    begin_trading()
+    extra = each(0, 1)
+    stall("RESEND 1 1\n".repeat(extra) + "LOGOUT\n")
+    expect send("refused", ["LOGIN {token("ann")} 1 1"]) == ["BYE too-low 2", "(closed)"]
+    _ = log_in("bo", 1, 1)
+    wait(50s)
+
+    repeats = List.filled(repeats_that_fit + extra, "REPEAT 1 {order}")
+    expect send("ann", []) == repeats + ["BYE logout", "(closed)"]
   })
 }
