@@ -25,7 +25,7 @@ pub fn authenticate(connection: Connection, token: Str, tokens: config.Tokens) -
   }
 }
 
-// A conversation with one client, which goes on until it fails with the reason for ending.
+// A conversation with one client. It says its own goodbye, or fails with the reason for ending.
 pub type Talk = concurrent fn(edit Connection) fails Ending | error.Error | listener.EndReason
 
 // Serves one kind of client until the server shuts down.
@@ -42,16 +42,23 @@ pub fn serve(clients: Literal, address: net.Address, talk: Talk) {
 }
 
 fn converse(edit connection: Connection, talk: Talk) {
-  talk(edit connection) catch e {
+  if ending_of(() => talk(edit connection)) is some(ending) { connection.send(ending.line()) }
+}
+
+// Returns the ending that the work fails with, which its client has yet to be told.
+pub fn ending_of(work: fn() fails Ending | error.Error | listener.EndReason) -> Ending? {
+  work() catch e {
     match e {
-      Ending(ending) => connection.send(ending.line())
+      Ending(ending) => return ending
       error.Error(failure) => {
         Log.line("can't use the journal: {failure}")
-        connection.send(Ending.down.line())
+        return Ending.down
       }
       listener.EndReason(reason) => fail reason
     }
   }
+
+  none
 }
 
 // The listener calls this when it ends a connection itself.

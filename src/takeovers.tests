@@ -72,6 +72,7 @@ test "a takeover frees the old connection, whichever line the server is waiting 
         set_disk_fault(:full)
         stall("NEW 2 ORDER lilies\n")
         set_disk_fault(:ok)
+        wait(5s)  // The store finds that it has room again in this time.
       }
       :silence => {
         stall("")

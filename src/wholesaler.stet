@@ -1,5 +1,6 @@
 // Handles a wholesaler's connection. It takes turns at sending and receiving, so that a long resend
 // in one direction doesn't hold up the other.
+import tasks
 import server/config
 import server/listener { Connection }
 import server/rules
@@ -20,6 +21,9 @@ const batch_size = 256  // How many frames are received in one turn.
 // How much a wholesaler can write while it isn't reading what it's sent.
 const max_unread_input = 8 << 20
 
+// How often a write that's waiting for its reader looks for a newer login.
+const takeover_check_interval = 100ms
+
 // What the server knows about one connection. None of it has to be saved, since the next login
 // compares numbers again.
 type Link {
@@ -36,11 +40,13 @@ pub fn talk(edit connection: Connection, tokens: config.Tokens) {
   claim before incoming.receive_all(_, name, _) { is_signed_in(name) }
   claim before replay.frames(_, name, _, _, _) { is_signed_in(name) }
 
+  // **Every write is one that a takeover cuts short.**
+  claim never uses Connection.send except [Link.send]
+  claim never uses Connection.send_while_reading except [Link.send]
+
   var link = log_in(edit connection, tokens)
-  loop {
-    link.send_page(edit connection)
-    line = link.next_line(edit connection) else continue
-    link.handle(edit connection, protocol.parse_request(line) else fail Ending.malformed)
+  if connections.ending_of(() => link.trade(edit connection)) is some(ending) {
+    link.send(edit connection, ending.line())
   }
 }
 
@@ -56,10 +62,18 @@ fn log_in(edit connection: Connection, tokens: config.Tokens) -> Link {
     login.log_in(edit state, name, request.position)
   })
 
-  send(edit connection, "WELCOME {session.next_out} {session.arrivals.next()}\n")
   var link = Link { ticket, outbox: Outbox(session.next_out) }
+  link.send(edit connection, "WELCOME {session.next_out} {session.arrivals.next()}\n")
   link.ask_for_missing(edit connection, session.arrivals, 1, request.position.next_out)
   link
+}
+
+fn Link.trade(edit self, edit connection: Connection) {
+  loop {
+    @send_page(edit connection)
+    line = @next_line(edit connection) else continue
+    @handle(edit connection, protocol.parse_request(line) else fail Ending.malformed)
+  }
 }
 
 // ## Receiving
@@ -84,7 +98,7 @@ fn Link.handle(edit self, edit connection: Connection, request: Request) {
     :heartbeat(theirs) => {
       session = @ticket.session(database.state())
       login.compare(session, theirs)
-      send(edit connection, "HEARTBEAT {@outbox.next_new} {session.arrivals.next()}\n")
+      @send(edit connection, "HEARTBEAT {@outbox.next_new} {session.arrivals.next()}\n")
       @ask_for_missing(edit connection, session.arrivals, 1, theirs.next_out)
     }
     :resend(span) => @outbox.add_resend(span)
@@ -138,7 +152,7 @@ fn Link.ask_for_missing(
   stop: NextNumber,
 ) {
   requests = arrivals.missing(start, stop).map(span => "RESEND {span.first} {span.last}\n")
-  send(edit connection, requests.join(""))
+  @send(edit connection, requests.join(""))
   @next_unasked = max(start, stop)
 }
 
@@ -151,11 +165,11 @@ fn Link.send_page(edit self, edit connection: Connection) {
     any Outbox.next_page(_, _) returned taken { taken == some(Page { span, mark }) }
   }
 
-  claim before send(_, text) {
+  claim before Link.send(_, _, text) {
     any replay.frames(_, _, _, _, _) returned made { text == lines_of(made) }
   }
 
-  claim if succeeds and Outbox.next_page returned some(_) { send.calls.size == 1 }
+  claim if succeeds and Outbox.next_page returned some(_) { Link.send.calls.size == 1 }
 
   page = @outbox.next_page(@ticket.session(database.state()).next_out) else return
   now = Clock.now()
@@ -164,12 +178,24 @@ fn Link.send_page(edit self, edit connection: Connection) {
     replay.frames(state.sent, @ticket.wholesaler, page.span, page.mark, now)
   })
 
-  send(edit connection, lines_of(frames))
+  @send(edit connection, lines_of(frames))
 }
 
 fn lines_of(frames: [Frame]) -> Text { frames.map(frame => frame.line()).join("") }
 
-// With a plain send, two sides that both resend before they read would wait for each other.
-fn send(edit connection: Connection, lines: Str) {
-  connection.send_while_reading(lines, max_unread_input)
+// Gives up if the wholesaler logs in again while this waits for it to read. Otherwise one
+// wholesaler's stalled connections could take every slot.
+fn Link.send(self, edit connection: Connection, lines: Str) {
+  tasks.cancel_when(
+    // With a plain send, two sides that both resend before they read would wait for each other.
+    () => connection.send_while_reading(lines, max_unread_input),
+    () => wait_for_takeover(@ticket),
+  )
+}
+
+// It sleeps first, so that a connection that's been replaced can still be told so.
+fn wait_for_takeover(ticket: Ticket) {
+  while tasks.sleep(takeover_check_interval) is :woke {
+    _ = ticket.session(database.state()) catch _ { return }
+  }
 }
