@@ -74,7 +74,8 @@ fn run(
       "ITEMS {items.size}\n{items.map(item => item.line()).join("")}"
     }
     :acknowledge(id) => {
-      database.change(rules.no_caller(), (state, _) => {
+      database.change(rules.no_caller(), (state, tx) => {
+        tx.allow_when_full()  // Or a full disk would hide every item past the first page.
         office_queue.acknowledge(edit state, id, last_shown)
       })
 
