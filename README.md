@@ -105,7 +105,7 @@ A public address may try 30 wrong tokens of under 16 bytes, and then one every 2
 The proofs cover calls that return, and take the store library's word for how its tables work.
 
 These hold on a new server and after every change, including any kind that's added later. Nothing reads through data that's already on disk to check them.
-- **History.** No change alters or removes a journaled message or a place in the queue.
+- **History.** No change alters or removes a journaled message, a `SEND`'s key or a place in the queue.
 - **The queue** has each wholesaler's journaled messages once and in order, up to the first number that's missing, and has nothing else. The count of the messages that are held beyond that is right.
 - **The journal** has a message for every number that a session has given out, and for no other.
 

@@ -16,6 +16,7 @@ import ./outgoing
 import ./protocol
 import ./state { State, database }
 import ./wholesaler
+import ./incoming
 
 // **Nothing but an acknowledgment takes an item from the queue.**
 claim never uses State.set_acknowledged except [office_queue.acknowledge]
@@ -24,6 +25,9 @@ claim never uses State.set_acknowledged except [office_queue.acknowledge]
 claim never uses office_queue.fetch except [office.talk]
 claim never uses office_queue.acknowledge except [office.talk]
 claim never uses outgoing.post except [office.talk]
+
+// **Messages only come in where the connection's login is checked.**
+claim never uses incoming.receive except [wholesaler.Link.receive]
 
 data Options is cli.Cli {
   listen: net.Address,  // where wholesalers connect

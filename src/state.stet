@@ -59,6 +59,7 @@ pub State is saved_state.Stored {
     tx.guard_rule("a session's numbers never go back", numbers_rise)
 
     history_is_fixed = after.sent.all_old_rows(before.sent, _ => false)
+      and after.sent_keys.all_old_rows(before.sent_keys, _ => false)
       and after.received.all_old_rows(before.received, _ => false)
       and after.queue.all_old_rows(before.queue, _ => false)
     kept_history_is_fixed =

@@ -10,6 +10,7 @@ fn is_allowed(make_edit: fn(edit State)) -> Bool {
   expect incoming.receive_all(edit before, "ann", frames) is none
   before.set_acknowledged(1)
   before.sent.put(("ann", 1), :order("buckets"))
+  before.sent_keys.put(("ann", "a"), 1)
 
   var after = copy before, tx = saved_state.fake_tx("", Moment.epoch())
   make_edit(edit after)
@@ -47,6 +48,7 @@ test "an order can't be queued early or again, or be journaled too late" {
 
 test "history can't be rewritten" {
   expect not is_allowed(state => state.sent.put(("ann", 1), :order("trolleys")))
+  expect not is_allowed(state => state.sent_keys.remove(("ann", "a")))
   expect not is_allowed(state => state.received.remove(("ann", 4)))
   expect not is_allowed(state => state.queue.put(1, Entry { wholesaler: "bo", number: 1 }))
   expect not is_allowed(state => state.sessions.remove("ann"))

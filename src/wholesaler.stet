@@ -165,6 +165,10 @@ fn Link.send_page(edit self, edit connection: Connection) {
     any Outbox.next_page(_, _) returned taken { taken == some(Page { span, mark }) }
   }
 
+  claim before replay.frames(journal, _, _, _, _) {
+    any Ticket.session(_, state) returned _ { identical(journal, state.sent) }
+  }
+
   claim before Link.send(_, _, text) {
     any replay.frames(_, _, _, _, _) returned made { text == lines_of(made) }
   }
@@ -186,6 +190,10 @@ fn lines_of(frames: [Frame]) -> Text { frames.map(frame => frame.line()).join(""
 // Gives up if the wholesaler logs in again while this waits for it to read. Otherwise one
 // wholesaler's stalled connections could take every slot.
 fn Link.send(self, edit connection: Connection, lines: Str) {
+  claim before Connection.send_while_reading(_, bytes, _) { bytes == lines.bytes }
+  claim if succeeds { Connection.send_while_reading returned _ }
+  claim Connection.send_while_reading.calls.size <= 1
+
   tasks.cancel_when(
     // With a plain send, two sides that both resend before they read would wait for each other.
     () => connection.send_while_reading(lines, max_unread_input),
