@@ -125,3 +125,20 @@ test "a logout or a malformed line ends the office's connection, and later lines
     expect log_in("ann", 1, 1) == ["WELCOME 1 1"]
   })
 }
+
+test "nobody hears of a message before it's on disk, even through a retry of its key" {
+  with_server(() => {
+    for desk in ["office", "second"] { log_in_office(desk) }
+    _ = log_in("ann", 1, 1)
+    (details, reply) = each(("buckets", "SENT 1"), ("trolleys", "REFUSED key-reused"))
+
+    set_disk_fault(:slow(10s))
+    expect ask("SEND ann a ORDER buckets") == []
+    expect send("second", ["SEND ann a ORDER {details}"]) == []
+    expect send("ann", ["HEARTBEAT 1 1"]) == ["HEARTBEAT 1 1"]
+
+    wait(30s)
+    expect send("second", []) == [reply]
+    expect send("ann", []) == ["NEW 1 ORDER buckets"]
+  })
+}
