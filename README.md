@@ -54,7 +54,7 @@ A line is up to 2,048 bytes of UTF-8, with one space between words, and ends wit
 | `ORDER details` | A firm order |
 | `CONFIRM number details` | Confirms the other side's order with that number |
 
-The details are 1 to 1,000 bytes of text with no control characters, which the server passes on as they are.
+The details are 1 to 1,000 bytes of text, which the server passes on as they are. A line is malformed if they have a control character, a line or paragraph separator, one of U+10FE80 to U+10FEFF, or a mark that changes the direction of text. Pasted text can hide such a mark, as in U+200E, so a client should remove them before it numbers a message.
 
 ### Wholesalers
 Each side numbers its messages from 1, up to 10^15. Other lines have no number, so a `RESEND` is answered even while its sender's own messages are missing. A range includes both ends. `out` is the next number that the line's sender will send, and `in` is the lowest that it hasn't received.

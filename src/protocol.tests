@@ -16,6 +16,10 @@ test "a malformed message is refused" {
     "order roses",
     "ORDER {"x".repeat(1_001)}",
     "ORDER roses\rORDER lilies",
+    "ORDER \u{202e}004 roses",
+    "ORDER \u{200e}400 roses",
+    "ORDER roses\u{2028}ORDER lilies",
+    "ORDER \u{10fe80}",
     "OFFER soon tulips",
     "OFFER 2027-03-01T09:05:00Z",
     "OFFER 9999-12-31T23:59:59-01:00 tulips",
