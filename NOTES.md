@@ -4,9 +4,11 @@
 SPEC.md is a brief, so these were decided here.
 - **What do the bytes look like?** Lines of text, which README.md describes. The recovery is modeled on FIX, but only offers, orders and confirmations have numbers.
 - **Who sends what?** Either side may send all three kinds. The office's queue gets a wholesaler's offers and confirmations as well as its orders.
-- **Do numbers start again each day?** No. A wholesaler has one session for good, and its journal is never trimmed. There's no quota either, so a wholesaler with a valid token can fill the disk, and then logins and writes get `BYE down`.
+- **Do numbers start again each day?** No. A wholesaler has one session for good, and its journal is never trimmed. There's no quota either, so a wholesaler with a valid token can fill the disk, at tens of MB a second. Logins, messages and `SEND`s then get `BYE down`. The alternative is a daily quota for each wholesaler.
 - **What does it mean to end a session?** The connection closes, and the wholesaler may log in again at once with the right numbers. Nothing resets them.
-- **Should a short token be refused?** It isn't. One of under 16 bytes only gets a warning as the server starts, and behind a tunnel nothing limits guesses at it.
+- **Should a short token be refused?** It isn't. One of under 16 bytes only gets a warning as the server starts, and behind a tunnel nothing limits guesses at it, so four digits fall in under a second. The alternative is not to start with one.
+- **Is a number too low once it's been announced?** No, only once it has arrived, in a message or in a gap. So a `NEW` may fill a hole, and a wholesaler that logged in with an `out` of 5 may come back with 1, after which nobody asks for the four lost messages. The alternative is to save the highest `out`, and end the session below it.
+- **Is there a limit to how far a number may jump?** No. After one mistaken `NEW 1000000000000000`, the wholesaler's logins are too low unless they go on from there, and it needs a new name to start again. The alternative is to refuse a jump past some size.
 
 ## What must always hold
 1. Every order that a wholesaler sends reaches the office's queue once, in the order of its session's numbers.
@@ -17,14 +19,16 @@ SPEC.md is a brief, so these were decided here.
 6. A number never comes to mean a second message, even after a crash or a power failure.
 7. A wholesaler reaches only its own session, and only the office reaches the queue. Nothing that a wholesaler is told depends on another's trade.
 8. A line that's cut off before its ending is never acted on.
+9. A connection that's been replaced doesn't keep its slot by not reading.
 
 ## Other rules
 - An offer has expired from the very moment that it names, by the server's clock as each page of 256 numbers is sent. Its time is passed on in UTC.
 - A wholesaler's offer is queued even if it has expired, and its confirmation even if it names no order. The office judges those.
 - If a wholesaler's gap covers a message that's already held, that message is still queued. A gap over numbers that have arrived is never too low.
-- A `NEW` may fill a hole. A number is only too low if it has arrived, in a message or in a gap.
 - The lines before one that ends a connection still count, and those after it don't.
 - The server finishes its resends, in the order that they were asked for, before it sends anything new.
 - A login that's refused leaves the wholesaler's open connection alone.
 - The office has one queue, so two of its connections are shown the same items. The next command on a connection cuts a `FETCH`'s wait short.
+- When the disk is full, the office can still fetch and acknowledge, for as long as the store's reserve lasts.
+- A token that has a space, or doesn't fit in a line, is accepted at the start but can never log in.
 - The server doesn't start if a wholesaler has the office's token, or a name that isn't one word.

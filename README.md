@@ -9,7 +9,7 @@ A TCP server that keeps a numbered, two-way trading session with each of a flowe
     OFFICE_TOKEN=office-0123456789abcdef \
     tmp/main --listen 127.0.0.1:7000 --office 127.0.0.1:7001
 
-WHOLESALERS has a `name:token` pair for each wholesaler. Make real tokens from 16 random bytes. The journal is kept in the folder that DATA names, or else in `data`. The server doesn't encrypt, so on a network that you don't trust, put it behind a TLS tunnel.
+WHOLESALERS has a `name:token` pair for each wholesaler. Make real tokens from 16 random bytes. The journal is kept in the folder that DATA names, or else in `data`. After the first start, set DATA_THERE=1, so that the server won't begin an empty journal if that folder is missing. The server doesn't encrypt, so on a network that you don't trust, put it behind a TLS tunnel.
 
 ## An example
 Ann's connection dropped. Her first order was lost, and meanwhile the office (port 7001) has sent her two messages. `>` marks what a client sends.
@@ -68,7 +68,7 @@ Each side numbers its messages from 1, up to 10^15. Other lines have no number, 
 | `REPEAT number message` | either | A message that may have been sent before. It's ignored if it has already arrived |
 | `GAP first last` | either | These numbers were offers that have expired. It also replaces an offer that expires before it's first sent |
 | `HEARTBEAT out in` | wholesaler | Compares numbers as a login does. The server answers with its own, and asks again for all that it lacks |
-| `LOGOUT` | wholesaler | Ends the connection, once the server has finished its resends |
+| `LOGOUT` | wholesaler | Ends the connection, once the server has finished its resends. Without it, closing even just the sending side cuts them short |
 
 Every number below the server's `in` is safely on disk, so a wholesaler can forget those messages. The server holds a message that comes early, and asks for the numbers before it. A wholesaler may write about 8 MB without reading. Beyond that, it has to read as it writes.
 
@@ -94,12 +94,14 @@ The server sends `BYE` and a reason. The session's numbers are kept for the next
 | `conflict n` | Repeat n differs from the original, or is an order or confirmation that a gap had skipped |
 | `too-far-ahead` | The session has 10,000 early messages or 1,000 holes. Log in again, and fill the holes in order |
 | `replaced` | The wholesaler has logged in on another connection |
-| `silent` | The client sent nothing for 60 seconds, or took 30 over one line |
+| `silent` | The client sent nothing for 60 seconds, or took 30 over one line. So keep sending heartbeats during a long resend |
 | `down` | The journal couldn't be read or written. The last lines may or may not have been saved |
 | `busy` | The port has too many connections, 10,000 resends are waiting, or a public address is guessing tokens |
+| `logout`, `denied`, `malformed`, `too-long`, `shutdown` | What they say |
+
+If the server is waiting for a wholesaler to read when that connection is replaced, or when a shutdown's time is up, it resets the connection with no `BYE`, perhaps in the middle of a line.
 
 A public address may try 30 wrong tokens of under 16 bytes, and then one every 2 seconds. Longer tokens are always checked, and so are all tokens from a local or private address, such as a tunnel's. So it's a token's randomness that protects it.
-| `logout`, `denied`, `malformed`, `too-long`, `shutdown` | What they say |
 
 ## What's proved
 The proofs cover calls that return, and take the store library's word for how its tables work.
@@ -122,4 +124,4 @@ The store also checks every change as it runs, and saves nothing if a session's 
 
 A resend or a fetch panics, and ends its connection, if a message is missing from the journal. The rules above say that none is, and it's proved that no page goes past the journal's end, as long as that never moves back. But no single proof rules those panics out.
 
-The rest is only tested: reading lines, including those that are cut, parsing and writing them, takeovers, timeouts, the limit on wrong tokens, and recovery from crashes, power failures and bad disks. test/run.stet tries the built server with a full buffer, large resends in both directions, 200 wholesalers at once, and more connections than it has room for.
+The rest is only tested: reading lines, including those that are cut, parsing and writing them, takeovers and freeing the connection that they replace, timeouts, the limit on wrong tokens, acknowledging on a full disk, and recovery from crashes, power failures and bad disks. test/run.stet tries the built server with a full buffer, large resends in both directions, 200 wholesalers at once, resends that are abandoned, and more connections than it has room for.

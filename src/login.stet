@@ -35,7 +35,7 @@ spec fn is_possible(theirs: Position, session: Session) -> Bool {
   }
 }
 
-// Either side may have missed messages, but neither may have forgotten any that it sent.
+// Either side may have missed messages, but neither may go back behind one that the other has had.
 pub fn compare(session: Session, theirs: Position) {
   // **A wholesaler that's about to use a number again is turned away.**
   claim every number: Number {
