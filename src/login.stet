@@ -35,6 +35,12 @@ spec fn is_possible(theirs: Position, session: Session) -> Bool {
   }
 }
 
+spec fn rules_out_lower(session: Session, accepted: Position) -> Bool {
+  every later: Position {
+    if is_possible(later, session) { later.next_out >= accepted.next_out }
+  }
+}
+
 // Either side may have missed messages, but neither may go back behind one that the other has had.
 pub fn compare(session: Session, theirs: Position) {
   // **A wholesaler that's about to use a number again is turned away.**
@@ -66,6 +72,9 @@ pub fn log_in(edit state: State, wholesaler: Str, theirs: Position) -> (Ticket, 
   claim every number: Number {
     if was.arrivals.includes(number) and theirs.next_out <= number { fails :too_low(_) }
   }
+
+  // **Once an `out` has been accepted, a lower one can't be.**
+  claim if succeeds { rules_out_lower(state.session(wholesaler), theirs) }
 
   // **It keeps the session's numbers,** and its ticket takes the place of the last one.
   claim if succeeds {
