@@ -7,7 +7,6 @@ SPEC.md is a brief, so these were decided here.
 - **Do numbers start again each day?** No. A wholesaler has one session for good, and its journal is never trimmed. There's no quota either, so a wholesaler with a valid token can fill the disk, at tens of MB a second. Logins, messages and `SEND`s then get `BYE down`. The alternative is a daily quota for each wholesaler.
 - **What does it mean to end a session?** The connection closes, and the wholesaler may log in again at once with the right numbers. Nothing resets them.
 - **Should a short token be refused?** It isn't. One of under 16 bytes only gets a warning as the server starts, and behind a tunnel nothing limits guesses at it, so four digits fall in under a second. The alternative is not to start with one.
-- **Is a number too low once it's been announced?** No, only once it has arrived, in a message or in a gap. So a `NEW` may fill a hole, and a wholesaler that logged in with an `out` of 5 may come back with 1, after which nobody asks for the four lost messages. The alternative is to save the highest `out`, and end the session below it.
 - **Is there a limit to how far a number may jump?** No. After one mistaken `NEW 1000000000000000`, the wholesaler's logins are too low unless they go on from there, and it needs a new name to start again. The alternative is to refuse a jump past some size.
 
 ## What must always hold
@@ -20,6 +19,7 @@ SPEC.md is a brief, so these were decided here.
 7. A wholesaler reaches only its own session, and only the office reaches the queue. Nothing that a wholesaler is told depends on another's trade.
 8. A line that's cut off before its ending is never acted on.
 9. A connection that's been replaced doesn't keep its slot by not reading.
+10. Once a wholesaler's `out` has been accepted, a lower one never is, even after a crash.
 
 ## Other rules
 - An offer has expired from the very moment that it names, by the server's clock as each page of 256 numbers is sent. Its time is passed on in UTC.
@@ -28,6 +28,8 @@ SPEC.md is a brief, so these were decided here.
 - The lines before one that ends a connection still count, and those after it don't.
 - The server finishes its resends, in the order that they were asked for, before it sends anything new.
 - A login that's refused leaves the wholesaler's open connection alone.
+- A heartbeat that announces nothing new needs no write, so it's answered even when the disk is full. One that announces more then gets `BYE down`.
+- A session that was journaled before announcements were saved has announced nothing, and keeps whatever numbers have arrived.
 - The office has one queue, so two of its connections are shown the same items. The next command on a connection cuts a `FETCH`'s wait short.
 - When the disk is full, the office can still fetch and acknowledge, for as long as the store's reserve lasts.
 - A token that has a space, or doesn't fit in a line, is accepted at the start but can never log in.

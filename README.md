@@ -70,6 +70,8 @@ Each side numbers its messages from 1, up to 10^15. Other lines have no number, 
 | `HEARTBEAT out in` | wholesaler | Compares numbers as a login does. The server answers with its own, and asks again for all that it lacks |
 | `LOGOUT` | wholesaler | Ends the connection, once the server has finished its resends. Without it, closing even just the sending side cuts them short |
 
+A wholesaler's number is *used* once it has arrived, or once an accepted login or heartbeat has announced an `out` above it. The session's *first unused number* is one past its highest used one, or 1, and a later `out` can't be lower than that. An announcement is on disk before it's answered. A `NEW` may still fill a number that was announced and hasn't arrived.
+
 Every number below the server's `in` is safely on disk, so a wholesaler can forget those messages. The server holds a message that comes early, and asks for the numbers before it. A wholesaler may write about 8 MB without reading. Beyond that, it has to read as it writes.
 
 ### The office
@@ -89,7 +91,7 @@ The server sends `BYE` and a reason. The session's numbers are kept for the next
 
 | Reason | Meaning |
 |-|-|
-| `too-low n` | A `NEW`, a login or a heartbeat went back to a number that has arrived. Numbers from n on are unused |
+| `too-low n` | A `NEW` had a number that has arrived, or a login or a heartbeat had an `out` below the first unused number, which is n |
 | `too-high n` | The wholesaler spoke of a number that the server hasn't sent. Its next is n |
 | `conflict n` | Repeat n differs from the original, or is an order or confirmation that a gap had skipped |
 | `too-far-ahead` | The session has 10,000 early messages or 1,000 holes. Log in again, and fill the holes in order |
@@ -108,17 +110,18 @@ The proofs cover calls that return, and take the store library's word for how it
 
 These hold on a new server and after every change, including any kind that's added later. Nothing reads through data that's already on disk to check them.
 - **History.** No change alters or removes a journaled message, a `SEND`'s key or a place in the queue.
+- **Used numbers.** A session's first unused number never goes back.
 - **The queue** has each wholesaler's journaled messages once and in order, up to the first number that's missing, and has nothing else. The count of the messages that are held beyond that is right.
 - **The journal** has a message for every number that a session has given out, and for no other.
 
 These are about the functions that decide, and how connections call them.
 - **Receiving.** Of the messages and gaps that are read together, all count up to the first that's refused, and the rest add nothing. An order or confirmation that's accepted is in the journal as it was sent. A message is refused as too low exactly when its number has arrived and it has no repeat mark. The only other refusals are of a repeat that conflicts, and of something early when the session is at a limit. Closing the connection is only tested.
-- **Comparing numbers.** A login's or a heartbeat's numbers pass exactly when the wholesaler is past all of its own that have arrived, and claims none that the server hasn't given out. A login changes no numbers, and one that's refused changes nothing. A connection's messages are only taken while its login is the latest. That a heartbeat makes the comparison is only tested.
+- **Comparing numbers.** A login's or a heartbeat's numbers pass exactly when the wholesaler is past all of its own that are used, and claims none that the server hasn't given out. One that's accepted leaves its `out` as the first unused number, so that no lower `out` can pass, and changes no other number. One that's refused changes nothing. A heartbeat isn't answered until it has passed. A connection's messages and announcements are only taken while its login is the latest. That an announcement is on disk before it's answered is only tested.
 - **Missing ranges.** The ranges worked out between two numbers hold exactly those that haven't arrived. When they're asked for is only tested.
 - **Resending.** A connection's pages of repeats join up to just the numbers that it asked for, in that order, and come before anything new. Its new pages join up too, and only have numbers past those that it was sent before. A page's lines account for each of its numbers, once and in order, and have the page's mark. A gap covers only expired offers, and never an order or a confirmation. Each message is the one journaled under its number, and isn't an expired offer. It's only tested that a connection starts from the number in its `WELCOME`, passes on each `RESEND`, goes on until no page is left, and reads the clock for each.
 - **The office's messages.** A `SEND` with a new key takes the session's next number, unless it confirms no queued order or the numbers have run out. One with a used key changes nothing, and gets the earlier number if its message is the same. Refusing an unknown wholesaler is only tested.
 - **The office's queue.** A fetch finds the oldest unacknowledged items, up to 256, in order and with none left out, each with its own wholesaler's message. Only an acknowledgment removes items, and none past its id, or past what was fetched on that connection. Waiting for items is only tested.
-- **Keeping wholesalers apart.** A wholesaler's connection only logs in, receives and resends under the name that its token was found to have, and none of that changes another's session or journal. A login, each message or gap, and each page gets the same answer or refusal, whatever the others have traded. Only a connection that has logged in at the office's port can fetch, acknowledge or `SEND`. Checking a token is only tested, and so is that the lines made from those answers add nothing of another's. How long an answer takes isn't hidden, and nor is a full disk or port.
+- **Keeping wholesalers apart.** A wholesaler's connection only logs in, announces, receives and resends under the name that its token was found to have, and none of that changes another's session or journal. A login, each announcement, each message or gap, and each page gets the same answer or refusal, whatever the others have traded. Only a connection that has logged in at the office's port can fetch, acknowledge or `SEND`. Checking a token is only tested, and so is that the lines made from those answers add nothing of another's. How long an answer takes isn't hidden, and nor is a full disk or port.
 
 The store also checks every change as it runs, and saves nothing if a session's numbers or the acknowledgments would go back, or if a message would be queued twice, out of turn or not at all.
 

@@ -40,7 +40,8 @@ pub fn receive_all(edit state: State, wholesaler: Text, frames: [Frame]) -> Endi
 pub fn receive(edit state: State, wholesaler: Text, frame: Frame) {
   spec had = (old state).session(wholesaler).arrivals
 
-  // **A used number without a repeat mark ends the session,** and nothing else is called too low.
+  // **A number that has arrived ends the session unless it's marked as a repeat,** and nothing else
+  // is called too low.
   claim (fails :too_low(_)) == (frame is :message(:new, number, _) and had.includes(number))
   claim if fails { identical(state, old state) }
   claim if fails ending { is_deserved(ending, frame, state, wholesaler) }
@@ -76,6 +77,8 @@ pub fn receive(edit state: State, wholesaler: Text, frame: Frame) {
     }
   }
 
+  claim state.session(wholesaler).announced == (old state).session(wholesaler).announced
+
   // **The queue gains just the messages whose turn has come,** once each and in order.
   claim if succeeds {
     queues_in_order(old state, state, wholesaler, had.next(), state.next_in(wholesaler))
@@ -87,7 +90,7 @@ pub fn receive(edit state: State, wholesaler: Text, frame: Frame) {
 
   var session = state.session(wholesaler)
   if frame is :message(mark, number, message) and session.arrivals.has(number) {
-    if mark is :new { fail Ending.too_low(session.arrivals.end) }
+    if mark is :new { fail Ending.too_low(session.first_unused()) }
     if not is_repeat_of(message, state.received.get((wholesaler, number))) {
       fail Ending.conflict(number)
     }
@@ -230,7 +233,13 @@ spec fn takes_just(before: State, after: State, wholesaler: Text, frames: [Frame
       or any frame in frames { carries(frame, number, journaled) }
   }
 
-  numbers_are_added and none_is_too_low and all_are_journaled and none_is_made_up
+  none_is_announced = after.session(wholesaler).announced == before.session(wholesaler).announced
+
+  numbers_are_added
+    and none_is_too_low
+    and all_are_journaled
+    and none_is_made_up
+    and none_is_announced
 }
 
 spec fn carries(frame: Frame, number: Int, row: Message?) -> Bool {
@@ -246,7 +255,7 @@ spec fn is_deserved(ending: Ending, frame: Frame, state: State, wholesaler: Text
   session = state.session(wholesaler)
   match (ending, frame) {
     (:too_low(unused), :message(:new, number, _)) =>
-      unused == session.arrivals.end and session.arrivals.includes(number)
+      unused == session.first_unused() and session.arrivals.includes(number)
     (:conflict(named), :message(:repeat, number, message)) => named == number
       and session.arrivals.includes(number)
       and match state.received.row((wholesaler, number)) {

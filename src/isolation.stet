@@ -47,6 +47,16 @@ pub fn tickets_agree(a: State, b: State, ticket: Ticket) -> Bool fails nothing {
   answer(() => ticket.session(a)) == answer(() => ticket.session(b))
 }
 
+// **An announcement is saved or refused alike.**
+pub fn announcements_agree(edit a: State, edit b: State, ticket: Ticket, theirs: Position) -> Bool
+    fails nothing {
+  proved require are_alike_for(a, b, ticket.wholesaler)
+  claim result and are_alike_for(a, b, ticket.wholesaler)
+
+  answer(() => login.announce(edit a, ticket, theirs))
+    == answer(() => login.announce(edit b, ticket, theirs))
+}
+
 // **A message or a gap is accepted or refused alike.**
 pub fn receipts_agree(edit a: State, edit b: State, wholesaler: Text, frame: Frame) -> Bool
     fails nothing {

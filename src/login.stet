@@ -1,4 +1,4 @@
-// Comparing numbers when a wholesaler logs in.
+// Comparing numbers at a login or a heartbeat, and saving those that the wholesaler announces.
 import ./endings { Ending }
 import ./isolation { only_affects }
 import ./messages { NextNumber, Number }
@@ -28,10 +28,10 @@ pub fn Ticket.session(self, state: State) -> Session {
   session
 }
 
-// Whether the wholesaler is past every number that has arrived, and has seen no unsent one.
+// Whether the wholesaler is past every number that it has used, and has seen no unsent one.
 spec fn is_possible(theirs: Position, session: Session) -> Bool {
   theirs.next_in <= session.next_out and every number: Number {
-    if session.arrivals.includes(number) { number < theirs.next_out }
+    if session.has_used(number) { number < theirs.next_out }
   }
 }
 
@@ -41,25 +41,20 @@ spec fn rules_out_lower(session: Session, accepted: Position) -> Bool {
   }
 }
 
-// Either side may have missed messages, but neither may go back behind one that the other has had.
+// Either side may have missed messages, but neither may go back behind one that the other knows of.
 pub fn compare(session: Session, theirs: Position) {
   // **A wholesaler that's about to use a number again is turned away.**
   claim every number: Number {
-    if session.arrivals.includes(number) and theirs.next_out <= number { fails :too_low(_) }
+    if session.has_used(number) and theirs.next_out <= number { fails :too_low(_) }
   }
 
   // **Nobody is turned away for having missed messages,** or for having sent some that were lost.
   claim succeeds == is_possible(theirs, session)
 
   // The number in a refusal is one that it's safe to go on from.
-  claim if fails :too_low(unused) {
-    every number: Number {
-      if session.arrivals.includes(number) { number < unused }
-    }
-  }
+  claim if fails :too_low(unused) { unused == session.first_unused() }
 
-  prove session.arrivals.includes(session.arrivals.end - 1)
-  if theirs.next_out < session.arrivals.end { fail Ending.too_low(session.arrivals.end) }
+  if theirs.next_out < session.first_unused() { fail Ending.too_low(session.first_unused()) }
   if theirs.next_in > session.next_out { fail Ending.too_high(session.next_out) }
 }
 
@@ -70,16 +65,16 @@ pub fn log_in(edit state: State, wholesaler: Str, theirs: Position) -> (Ticket, 
   claim succeeds == is_possible(theirs, was)
   claim if fails { identical(state, old state) }
   claim every number: Number {
-    if was.arrivals.includes(number) and theirs.next_out <= number { fails :too_low(_) }
+    if was.has_used(number) and theirs.next_out <= number { fails :too_low(_) }
   }
 
   // **Once an `out` has been accepted, a lower one can't be.**
   claim if succeeds { rules_out_lower(state.session(wholesaler), theirs) }
 
-  // **It keeps the session's numbers,** and its ticket takes the place of the last one.
+  // **It keeps the session's other numbers,** and its ticket takes the place of the last one.
   claim if succeeds {
     result.1 == state.session(wholesaler)
-      and result.1 == Session { ..was, logins: result.1.logins }
+      and result.1 == Session { ..was, logins: result.1.logins, announced: theirs.next_out }
       and result.1.logins > was.logins
       and result.0.wholesaler == wholesaler
       and result.0.is_current(state)
@@ -90,6 +85,32 @@ pub fn log_in(edit state: State, wholesaler: Str, theirs: Position) -> (Ticket, 
   var session = state.session(wholesaler)
   compare(session, theirs)
   session.logins += 1
+  session.announced = theirs.next_out
   state.sessions.put(wholesaler, session)
   (Ticket { wholesaler, login: session.logins }, session)
+}
+
+// Saves a heartbeat's `out`, and returns the session as it then is.
+pub fn announce(edit state: State, ticket: Ticket, theirs: Position) -> Session {
+  spec was = (old state).session(ticket.wholesaler)
+
+  // **Only the latest login can announce, and only possible numbers.** A refusal changes nothing.
+  claim succeeds == (ticket.is_current(old state) and is_possible(theirs, was))
+  claim if fails { identical(state, old state) }
+
+  // **Once an `out` has been accepted, a lower one can't be.**
+  claim if succeeds { rules_out_lower(state.session(ticket.wholesaler), theirs) }
+
+  claim if succeeds {
+    result == state.session(ticket.wholesaler)
+      and result == Session { ..was, announced: theirs.next_out }
+  }
+
+  claim only_affects(old state, state, ticket.wholesaler)
+
+  var session = ticket.session(state)
+  compare(session, theirs)
+  session.announced = theirs.next_out
+  state.sessions.put(ticket.wholesaler, session)
+  session
 }

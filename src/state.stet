@@ -11,6 +11,22 @@ pub data Session {
   next_out: NextNumber = 1,
   arrivals: Arrivals = Arrivals(),
   held: Size = 0,  // How many messages have come early, and are waiting for a lower number.
+  announced: NextNumber = 1,  // The `out` that was last saved from a login or a heartbeat.
+}
+
+// Whether one of the wholesaler's numbers has arrived, or is below an `out` that it has announced.
+pub spec fn Session.has_used(self, number: Int) -> Bool {
+  @arrivals.includes(number) or number < @announced
+}
+
+pub fn Session.first_unused(self) -> NextNumber {
+  // It's one past the highest used number, or 1.
+  claim result == 1 or @has_used(result - 1)
+  claim every number: Int {
+    if @has_used(number) { number < result }
+  }
+
+  max(@arrivals.end, @announced)
 }
 
 // One direction of every session, by wholesaler and number.
@@ -57,6 +73,13 @@ pub State is saved_state.Stored {
     })
 
     tx.guard_rule("a session's numbers never go back", numbers_rise)
+
+    used_stay_used = after.sessions.all_changes(before.sessions, (wholesaler, _, _) => {
+      after.session(wholesaler).first_unused() >= before.session(wholesaler).first_unused()
+    })
+
+    kept_used_stay_used = tx.keeps_rule("the first unused number never goes back", used_stay_used)
+    proved require kept_used_stay_used
 
     history_is_fixed = after.sent.all_old_rows(before.sent, _ => false)
       and after.sent_keys.all_old_rows(before.sent_keys, _ => false)

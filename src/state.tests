@@ -3,11 +3,13 @@ import ./incoming
 import ./messages { Span }
 
 // Returns whether the rules allow this edit. It starts from a State in which Ann's order 1 has been
-// queued and acknowledged, 2 was a gap, 3 is missing, and orders 4 and 5 are held.
+// queued and acknowledged, 2 was a gap, 3 is missing, and orders 4 and 5 are held. She has
+// announced 6 and 7.
 fn is_allowed(make_edit: fn(edit State)) -> Bool {
   var before = State()
   frames = [order(1), :gap(Span { first: 2, last: 2 }), order(4), order(5)]
   expect incoming.receive_all(edit before, "ann", frames) is none
+  before.set_announced(8)
   before.set_acknowledged(1)
   before.sent.put(("ann", 1), :order("buckets"))
   before.sent_keys.put(("ann", "a"), 1)
@@ -28,6 +30,10 @@ fn State.push_entries(edit self, numbers: [Int]) {
 
 fn State.fill_hole(edit self) {
   _ = @sessions.update("ann", session => session.arrivals.add(Span { first: 3, last: 3 }))
+}
+
+fn State.set_announced(edit self, next_out: NextNumber) {
+  _ = @sessions.update("ann", session => session.announced = next_out)
 }
 
 test "when a hole is filled, just the held orders have to be queued, once each and in order" {
@@ -52,6 +58,11 @@ test "history can't be rewritten" {
   expect not is_allowed(state => state.received.remove(("ann", 4)))
   expect not is_allowed(state => state.queue.put(1, Entry { wholesaler: "bo", number: 1 }))
   expect not is_allowed(state => state.sessions.remove("ann"))
+}
+
+test "an announcement can't be taken back" {
+  expect is_allowed(state => state.set_announced(9))
+  expect not is_allowed(state => state.set_announced(7))
 }
 
 test "an acknowledgment can't be taken back, or be made in advance" {

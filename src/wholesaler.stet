@@ -9,12 +9,12 @@ import ./arrivals { Arrivals }
 import ./connections { max_line_size }
 import ./endings { Ending }
 import ./incoming
-import ./login { Ticket }
+import ./login { Position, Ticket }
 import ./messages { Frame, NextNumber }
 import ./outbox { Outbox, Page }
 import ./protocol { Request }
 import ./replay
-import ./state { database }
+import ./state { Session, database }
 
 const batch_size = 256  // How many frames are received in one turn.
 
@@ -37,6 +37,7 @@ pub fn talk(edit connection: Connection, tokens: config.Tokens) {
   // **A connection only acts for the owner of its token.**
   claim before login.log_in(_, name, _) { is_signed_in(name) }
   claim before Ticket.session(ticket, _) { is_signed_in(ticket.wholesaler) }
+  claim before login.announce(_, ticket, _) { is_signed_in(ticket.wholesaler) }
   claim before incoming.receive_all(_, name, _) { is_signed_in(name) }
   claim before replay.frames(_, name, _, _, _) { is_signed_in(name) }
 
@@ -90,14 +91,18 @@ fn Link.next_line(self, edit connection: Connection) -> List<u8>? {
 }
 
 fn Link.handle(edit self, edit connection: Connection, request: Request) {
+  // **A heartbeat isn't answered until it has been accepted.**
+  claim before Link.send(_, _, _) {
+    if request is :heartbeat(position) { Link.accept_heartbeat(theirs: position) returned _ }
+  }
+
   match request {
     :frame(frame) => {
       arrivals = @receive(read_batch(edit connection, frame))
       @ask_for_missing(edit connection, arrivals, @next_unasked, arrivals.end)
     }
     :heartbeat(theirs) => {
-      session = @ticket.session(database.state())
-      login.compare(session, theirs)
+      session = @accept_heartbeat(theirs)
       @send(edit connection, "HEARTBEAT {@outbox.next_new} {session.arrivals.next()}\n")
       @ask_for_missing(edit connection, session.arrivals, 1, theirs.next_out)
     }
@@ -107,6 +112,19 @@ fn Link.handle(edit self, edit connection: Connection, request: Request) {
       fail Ending.logout
     }
   }
+}
+
+// Returns the session as it is on disk.
+fn Link.accept_heartbeat(self, theirs: Position) -> Session {
+  // **A heartbeat is only accepted once it's been compared, and its `out` is the first unused
+  // number.**
+  claim if succeeds { login.compare(theirs: theirs) returned _ }
+  claim if succeeds { result.first_unused() == theirs.next_out }
+
+  session = @ticket.session(database.state())
+  login.compare(session, theirs)
+  if theirs.next_out == session.first_unused() { return session }  // There's nothing new to save.
+  database.change(rules.no_caller(), (state, _) => login.announce(edit state, @ticket, theirs))
 }
 
 // Adds the frames that have already arrived behind the first, so that they share a write to disk.
