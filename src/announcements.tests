@@ -1,6 +1,7 @@
 // The `out` of a login or a heartbeat announces the numbers below it, which then count as used.
-import server/scenarios { kill, start }
-import ./scenes { log_in, log_in_office, send, with_server }
+import tasks
+import server/scenarios { kill, power_loss, set_disk_fault, start }
+import ./scenes { log_in, log_in_office, send, token, with_server }
 
 with scenarios
 
@@ -46,5 +47,52 @@ test "a refused login or heartbeat announces nothing" {
     expect log_in("ann", 1, 1) == ["WELCOME 1 1"]
     expect send("ann", ["HEARTBEAT 9 7"]) == ["BYE too-high 1", "(closed)"]
     expect log_in("ann", 1, 1) == ["WELCOME 1 1"]
+  })
+}
+
+test "a heartbeat only needs the disk if it announces something new" {
+  with_server(() => {
+    _ = log_in("ann", 1, 1)
+
+    // Her last number has either been announced, or arrived with no announcement.
+    _ = send("ann", [each("HEARTBEAT 3 1", "NEW 2 ORDER b")])
+    set_disk_fault(:full)
+    expect send("ann", ["HEARTBEAT 3 1"])[0] == "HEARTBEAT 1 1"
+    expect send("ann", ["HEARTBEAT 4 1"]) == ["BYE down", "(closed)"]
+  })
+}
+
+test "when a heartbeat races a login with a lower out, just one of them is accepted" {
+  with_server(() => {
+    _ = log_in("ann", 1, 1)
+    replies = simulate(only: [], () => {
+      tasks.all(
+        () => send("ann", ["HEARTBEAT 5 1"]),
+        () => send("second", ["LOGIN {token("ann")} 2 1"]),
+      )
+    })
+
+    if replies.0 == ["BYE replaced", "(closed)"] {
+      expect replies.1 == ["WELCOME 1 1", "RESEND 1 1"]
+      expect log_in("ann", 1, 1) == ["BYE too-low 2", "(closed)"]
+    } else {
+      expect replies == (["HEARTBEAT 1 1", "RESEND 1 4"], ["BYE too-low 5", "(closed)"])
+      expect log_in("ann", 1, 1) == ["BYE too-low 5", "(closed)"]
+    }
+  })
+}
+
+test "whatever fails, an announcement that was answered holds" {
+  with_server(() => {
+    _ = log_in("ann", 1, 1)
+    is_login = each(true, false)
+    reply =
+      simulate(() => if is_login { log_in("ann", 5, 1) } else { send("ann", ["HEARTBEAT 5 1"]) })
+    was_answered = reply.has(if is_login { "WELCOME 1 1" } else { "HEARTBEAT 1 1" })
+
+    power_loss()
+    start([])
+    later = log_in("ann", 1, 1)
+    expect later == ["BYE too-low 5", "(closed)"] or (later == ["WELCOME 1 1"] and not was_answered)
   })
 }
