@@ -3,8 +3,8 @@ import time
 import server/scenarios { connect_to, write_bytes }
 import ./main
 
-// The wholesalers are ann and bo.
-pub fn with_server(scene: fn()) {
+// The wholesalers are ann and bo. The disk starts with the given files.
+pub fn with_server(files: [(Str, [u8])] = [], scene: fn()) {
   settings = [
     "--listen",
     "127.0.0.1:8090",
@@ -13,7 +13,7 @@ pub fn with_server(scene: fn()) {
     "WHOLESALERS=ann:{token("ann")},bo:{token("bo")}",
     "OFFICE_TOKEN={token("office")}",
   ]
-  scenarios.run(main.main, settings: settings, scene)
+  scenarios.run(main.main, settings: settings, files: files, scene)
 }
 
 pub fn token(name: Str) -> Text { "{name}-0123456789abcdef" }

@@ -1,0 +1,2 @@
+
+786496400 4056 13 2 3687
