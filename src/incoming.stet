@@ -4,7 +4,7 @@ import ./counting { count_between, counts_add_up, counts_agree, counts_insert, c
 import ./endings { Ending }
 import ./isolation { only_affects }
 import ./messages { Frame, Message, NextNumber }
-import ./state { Entry, Journal, State }
+import ./state { Entry, Journal, State, is_no_jump }
 
 // These only limit what comes early, so there's always room to fill the first hole.
 const max_held = 10_000
@@ -45,6 +45,9 @@ pub fn receive(edit state: State, wholesaler: Text, frame: Frame) {
   claim (fails :too_low(_)) == (frame is :message(:new, number, _) and had.includes(number))
   claim if fails { identical(state, old state) }
   claim if fails ending { is_deserved(ending, frame, state, wholesaler) }
+
+  // **No line uses up more than a million numbers.**
+  claim is_no_jump((old state).session(wholesaler), state.session(wholesaler))
 
   // **A number that has arrived never brings a second message.**
   claim if frame is :message(_, number, _) and had.includes(number) { identical(state, old state) }

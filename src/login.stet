@@ -2,7 +2,7 @@
 import ./endings { Ending }
 import ./isolation { only_affects }
 import ./messages { NextNumber, Number }
-import ./state { Session, State }
+import ./state { Session, State, is_no_jump }
 
 // Where a wholesaler says that it has got to: the next number that it will send, and the next that
 // it expects.
@@ -71,6 +71,9 @@ pub fn log_in(edit state: State, wholesaler: Str, theirs: Position) -> (Ticket, 
   // **Once an `out` has been accepted, a lower one can't be.**
   claim if succeeds { rules_out_lower(state.session(wholesaler), theirs) }
 
+  // **No line uses up more than a million numbers.**
+  claim is_no_jump(was, state.session(wholesaler))
+
   // **It keeps the session's other numbers,** and its ticket takes the place of the last one.
   claim if succeeds {
     result.1 == state.session(wholesaler)
@@ -100,6 +103,9 @@ pub fn announce(edit state: State, ticket: Ticket, theirs: Position) -> Session 
 
   // **Once an `out` has been accepted, a lower one can't be.**
   claim if succeeds { rules_out_lower(state.session(ticket.wholesaler), theirs) }
+
+  // **No line uses up more than a million numbers.**
+  claim is_no_jump(was, state.session(ticket.wholesaler))
 
   claim if succeeds {
     result == state.session(ticket.wholesaler)

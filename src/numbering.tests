@@ -17,11 +17,14 @@ fn Model.has_arrived(self, number: Int) -> Bool {
   @orders.has(number) or @gaps.any(gap => gap.0 <= number <= gap.1)
 }
 
+fn Model.is_jump(self, last_used: Int) -> Bool { last_used + 1 - @first_unused() > 1_000_000 }
+
 // Each of the next three returns the reason for refusing a line, or else takes it in.
 
 fn Model.announce(edit self, out: Int, is_too_high: Bool) -> Text? {
   if out < @first_unused() { return "too-low {@first_unused()}" }
   if is_too_high { return "too-high 1" }
+  if @is_jump(out - 1) { return "jumped {@first_unused()}" }
   @outs.push(out)
   none
 }
@@ -29,19 +32,28 @@ fn Model.announce(edit self, out: Int, is_too_high: Bool) -> Text? {
 fn Model.order(edit self, number: Int, is_repeat: Bool) -> Text? {
   if @has_arrived(number) and not is_repeat { return "too-low {@first_unused()}" }
   if @has_arrived(number) and not @orders.has(number) { return "conflict {number}" }
+  if @is_jump(number) { return "jumped {@first_unused()}" }
   @orders.push(number)
   none
 }
 
 fn Model.skip(edit self, first: Int, last: Int) -> Text? {
+  if @is_jump(last) { return "jumped {@first_unused()}" }
   @gaps.push((first, last))
   none
 }
 
-// Numbers are drawn close to the first unused one, where the answers change.
-type Offset = Int where -3 <= it <= 3
+// Numbers are drawn where the answers change, near the first unused one or a million past it.
+type Few = Int where -3 <= it <= 3
+type Offset = near(Few) | far(Few) | highest
 
-fn Model.number(self, offset: Offset) -> Int { max(@first_unused() + offset, 1) }
+fn Model.number(self, offset: Offset) -> Int {
+  match offset {
+    :near(few) => max(@first_unused() + few, 1)
+    :far(few) => @first_unused() + 1_000_000 + few
+    :highest => 1_000_000_000_000_000
+  }
+}
 
 type Step =
   | login(Offset, is_too_high: Bool)
@@ -105,11 +117,11 @@ test "whatever numbers a wholesaler sends, the server uses up just those that it
   with_server(() => {
     var model = Model {}, is_connected = false
     for step in steps {
-      if not is_connected { expect model.play(:login(0, false)) }
+      if not is_connected { expect model.play(:login(:near(0), false)) }
       is_connected = model.play(step)
       model.expect_same_first_unused()
     }
 
-    expect model.play(:login(0, false))
+    expect model.play(:login(:near(0), false))
   })
 }

@@ -29,6 +29,12 @@ pub fn Session.first_unused(self) -> NextNumber {
   max(@arrivals.end, @announced)
 }
 
+// Whether a change has used up at most a million of the wholesaler's numbers. The limit is
+// README.md's, and not the code's.
+pub spec fn is_no_jump(before: Session, after: Session) -> Bool {
+  after.first_unused() - before.first_unused() <= 1_000_000
+}
+
 // One direction of every session, by wholesaler and number.
 pub type Journal = store.Table<(Text, Int), Message, store.OnDisk>
 
