@@ -7,7 +7,6 @@ SPEC.md is a brief, so these were decided here.
 - **Do numbers start again each day?** No. A wholesaler has one session for good, and its journal is never trimmed. There's no quota either, so a wholesaler with a valid token can fill the disk, at tens of MB a second. Logins, messages and `SEND`s then get `BYE down`. The alternative is a daily quota for each wholesaler.
 - **What does it mean to end a session?** The connection closes, and the wholesaler may log in again at once with the right numbers. Nothing resets them.
 - **Should a short token be refused?** It isn't. One of under 16 bytes only gets a warning as the server starts, and behind a tunnel nothing limits guesses at it, so four digits fall in under a second. The alternative is not to start with one.
-- **Is there a limit to how far a number may jump?** No. After one mistaken `NEW 1000000000000000`, the wholesaler's logins are too low unless they go on from there, and it needs a new name to start again. The alternative is to refuse a jump past some size.
 
 ## What must always hold
 1. Every order that a wholesaler sends reaches the office's queue once, in the order of its session's numbers.
@@ -20,6 +19,7 @@ SPEC.md is a brief, so these were decided here.
 8. A line that's cut off before its ending is never acted on.
 9. A connection that's been replaced doesn't keep its slot by not reading.
 10. Once a wholesaler's `out` has been accepted, a lower one never is, even after a crash.
+11. A line that's refused leaves the session's numbers as they were, and no line uses up more than 1,000,000 of them.
 
 ## Other rules
 - An offer has expired from the very moment that it names, by the server's clock as each page of 256 numbers is sent. Its time is passed on in UTC.

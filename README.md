@@ -72,6 +72,8 @@ Each side numbers its messages from 1, up to 10^15. Other lines have no number, 
 
 A wholesaler's number is *used* once it has arrived, or once an accepted login or heartbeat has announced an `out` above it. The session's *first unused number* is one past its highest used one, or 1, and a later `out` can't be lower than that. An announcement is on disk before it's answered. A `NEW` may still fill a number that was announced and hasn't arrived.
 
+No single line may move the first unused number up by more than 1,000,000, whether it's a login, a heartbeat, a message or a gap. A smaller slip can't be told from lost messages, so it's accepted, and its numbers stay used.
+
 Every number below the server's `in` is safely on disk, so a wholesaler can forget those messages. The server holds a message that comes early, and asks for the numbers before it. A wholesaler may write about 8 MB without reading. Beyond that, it has to read as it writes.
 
 ### The office
@@ -93,6 +95,7 @@ The server sends `BYE` and a reason. The session's numbers are kept for the next
 |-|-|
 | `too-low n` | A `NEW` had a number that has arrived, or a login or a heartbeat had an `out` below the first unused number, which is n |
 | `too-high n` | The wholesaler spoke of a number that the server hasn't sent. Its next is n |
+| `jumped n` | The line would have moved the first unused number, n, up by more than 1,000,000, and has changed nothing. `too-low` and `too-high` come before this, and `too-far-ahead` after it |
 | `conflict n` | Repeat n differs from the original, or is an order or confirmation that a gap had skipped |
 | `too-far-ahead` | The session has 10,000 early messages or 1,000 holes. Log in again, and fill the holes in order |
 | `replaced` | The wholesaler has logged in on another connection |
@@ -115,8 +118,9 @@ These hold on a new server and after every change, including any kind that's add
 - **The journal** has a message for every number that a session has given out, and for no other.
 
 These are about the functions that decide, and how connections call them.
-- **Receiving.** Of the messages and gaps that are read together, all count up to the first that's refused, and the rest add nothing. An order or confirmation that's accepted is in the journal as it was sent. A message is refused as too low exactly when its number has arrived and it has no repeat mark. The only other refusals are of a repeat that conflicts, and of something early when the session is at a limit. Closing the connection is only tested.
-- **Comparing numbers.** A login's or a heartbeat's numbers pass exactly when the wholesaler is past all of its own that are used, and claims none that the server hasn't given out. One that's accepted leaves its `out` as the first unused number, so that no lower `out` can pass, and changes no other number. One that's refused changes nothing. A heartbeat isn't answered until it has passed. A connection's messages and announcements are only taken while its login is the latest. That an announcement is on disk before it's answered is only tested.
+- **Receiving.** Of the messages and gaps that are read together, all count up to the first that's refused, and the rest add nothing. An order or confirmation that's accepted is in the journal as it was sent. A message is refused as too low exactly when its number has arrived and it has no repeat mark. The only other refusals are of a repeat that conflicts, of a jump, and of something early when the session is at a limit. Closing the connection is only tested.
+- **Comparing numbers.** A login's or a heartbeat's numbers pass exactly when the wholesaler is past all of its own that are used, doesn't jump, and claims none that the server hasn't given out. One that's accepted leaves its `out` as the first unused number, so that no lower `out` can pass, and changes no other number. One that's refused changes nothing. A heartbeat isn't answered until it has passed. A connection's messages and announcements are only taken while its login is the latest. That an announcement is on disk before it's answered is only tested.
+- **Jumps.** No login, heartbeat, message or gap moves the first unused number up by more than 1,000,000, and one that wouldn't is never refused as a jump.
 - **Missing ranges.** The ranges worked out between two numbers hold exactly those that haven't arrived. When they're asked for is only tested.
 - **Resending.** A connection's pages of repeats join up to just the numbers that it asked for, in that order, and come before anything new. Its new pages join up too, and only have numbers past those that it was sent before. A page's lines account for each of its numbers, once and in order, and have the page's mark. A gap covers only expired offers, and never an order or a confirmation. Each message is the one journaled under its number, and isn't an expired offer. It's only tested that a connection starts from the number in its `WELCOME`, passes on each `RESEND`, goes on until no page is left, and reads the clock for each.
 - **The office's messages.** A `SEND` with a new key takes the session's next number, unless it confirms no queued order or the numbers have run out. One with a used key changes nothing, and gets the earlier number if its message is the same. Refusing an unknown wholesaler is only tested.

@@ -7,6 +7,7 @@ pub type Ending =
   | denied
   | too_low(expected: NextNumber)  // The wholesaler has gone back to a number that it has used.
   | too_high(next: NextNumber)     // It speaks of a message that the server hasn't sent.
+  | jumped(unused: NextNumber)     // One line would use up too many of its numbers.
   | replaced                       // It has logged in on another connection.
   | conflict(number: Number)       // Its repeat isn't what came under that number before.
   | too_far_ahead                  // There's no room for more early arrivals.
@@ -23,6 +24,7 @@ pub fn Ending.line(self) -> Text {
     :denied => "BYE denied\n"
     :too_low(expected) => "BYE too-low {expected}\n"
     :too_high(next) => "BYE too-high {next}\n"
+    :jumped(unused) => "BYE jumped {unused}\n"
     :replaced => "BYE replaced\n"
     :conflict(number) => "BYE conflict {number}\n"
     :too_far_ahead => "BYE too-far-ahead\n"

@@ -4,7 +4,7 @@ import ./counting { count_between, counts_add_up, counts_agree, counts_insert, c
 import ./endings { Ending }
 import ./isolation { only_affects }
 import ./messages { Frame, Message, NextNumber }
-import ./state { Entry, Journal, State, is_no_jump }
+import ./state { Entry, Journal, State }
 
 // These only limit what comes early, so there's always room to fill the first hole.
 const max_held = 10_000
@@ -38,7 +38,8 @@ pub fn receive_all(edit state: State, wholesaler: Text, frames: [Frame]) -> Endi
 }
 
 pub fn receive(edit state: State, wholesaler: Text, frame: Frame) {
-  spec had = (old state).session(wholesaler).arrivals
+  spec was = (old state).session(wholesaler)
+  spec had = was.arrivals
 
   // **A number that has arrived ends the session unless it's marked as a repeat,** and nothing else
   // is called too low.
@@ -47,17 +48,20 @@ pub fn receive(edit state: State, wholesaler: Text, frame: Frame) {
   claim if fails ending { is_deserved(ending, frame, state, wholesaler) }
 
   // **No line uses up more than a million numbers.**
-  claim is_no_jump((old state).session(wholesaler), state.session(wholesaler))
+  claim was.is_in_reach(state.session(wholesaler).first_unused())
 
   // **A number that has arrived never brings a second message.**
   claim if frame is :message(_, number, _) and had.includes(number) { identical(state, old state) }
 
-  // **Any other message is journaled,** unless it's early and there's no room for it.
+  // **Any other message is journaled,** unless it jumps, or is early and there's no room for it.
   claim if frame is :message(_, number, message) and not had.includes(number) and succeeds {
     state.received.row((wholesaler, number)) == some(message)
   }
 
-  claim if frame.span().first == had.next() { succeeds }
+  // Of the lines that start at the first missing number, only a gap that jumps is refused.
+  claim if frame.span().first == had.next() {
+    succeeds or (frame is :gap(span) and not was.is_in_reach(span.last + 1))
+  }
 
   // **An order or a confirmation that's accepted is in the journal,** even if it came as a repeat.
   claim if frame is :message(_, number, message) and message is not :offer(_, _) and succeeds {
@@ -80,7 +84,7 @@ pub fn receive(edit state: State, wholesaler: Text, frame: Frame) {
     }
   }
 
-  claim state.session(wholesaler).announced == (old state).session(wholesaler).announced
+  claim state.session(wholesaler).announced == was.announced
 
   // **The queue gains just the messages whose turn has come,** once each and in order.
   claim if succeeds {
@@ -101,6 +105,7 @@ pub fn receive(edit state: State, wholesaler: Text, frame: Frame) {
     return
   }
 
+  session.refuse_jump(frame.span().last + 1)
   expected = session.arrivals.next()
   is_early = frame.span().first > expected
   session.arrivals.add(frame.span())
@@ -236,12 +241,19 @@ spec fn takes_just(before: State, after: State, wholesaler: Text, frames: [Frame
       or any frame in frames { carries(frame, number, journaled) }
   }
 
+  // Each frame is within a million of the numbers that were used before it.
+  none_jumps = every at, frame in frames {
+    before.session(wholesaler).is_in_reach(frame.span().last + 1)
+      or any earlier in frames[..at] { frame.span().last - earlier.span().last <= 1_000_000 }
+  }
+
   none_is_announced = after.session(wholesaler).announced == before.session(wholesaler).announced
 
   numbers_are_added
     and none_is_too_low
     and all_are_journaled
     and none_is_made_up
+    and none_jumps
     and none_is_announced
 }
 
@@ -265,7 +277,10 @@ spec fn is_deserved(ending: Ending, frame: Frame, state: State, wholesaler: Text
         some(original) => message != original
         none => message is not :offer(_, _)
       }
+    (:jumped(unused), _) =>
+      unused == session.first_unused() and not session.is_in_reach(frame.span().last + 1)
     (:too_far_ahead, _) => frame.span().first > session.arrivals.next()
+      and session.is_in_reach(frame.span().last + 1)
       and (session.held >= 10_000 or session.arrivals.holes.size >= 1_000)
     else => false
   }

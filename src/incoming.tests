@@ -47,3 +47,12 @@ test "a session can have a thousand holes" {
   expect outcome(early + [order(2_002)]) == ([], :too_far_ahead)
   expect outcome(early + [order(1)]) == ([1], none)
 }
+
+test "a jump comes before either limit on what's early" {
+  early = each(
+    List.filled_by(10_000, i => order(i + 2)),
+    List.filled_by(1_000, i => gap(10 * i + 11, 10 * i + 11)),
+  )
+  expect outcome(early + [order(1_010_001)]) == ([], :too_far_ahead)
+  expect outcome(early + [order(1_010_002)]) == ([], :jumped(10_002))
+}

@@ -2,7 +2,7 @@
 import ./endings { Ending }
 import ./isolation { only_affects }
 import ./messages { NextNumber, Number }
-import ./state { Session, State, is_no_jump }
+import ./state { Session, State }
 
 // Where a wholesaler says that it has got to: the next number that it will send, and the next that
 // it expects.
@@ -28,11 +28,14 @@ pub fn Ticket.session(self, state: State) -> Session {
   session
 }
 
-// Whether the wholesaler is past every number that it has used, and has seen no unsent one.
+// Whether the wholesaler is past every number that it has used, though not too far past, and has
+// seen no unsent one.
 spec fn is_possible(theirs: Position, session: Session) -> Bool {
-  theirs.next_in <= session.next_out and every number: Number {
-    if session.has_used(number) { number < theirs.next_out }
-  }
+  theirs.next_in <= session.next_out
+    and session.is_in_reach(theirs.next_out)
+    and every number: Number {
+      if session.has_used(number) { number < theirs.next_out }
+    }
 }
 
 spec fn rules_out_lower(session: Session, accepted: Position) -> Bool {
@@ -48,14 +51,21 @@ pub fn compare(session: Session, theirs: Position) {
     if session.has_used(number) and theirs.next_out <= number { fails :too_low(_) }
   }
 
-  // **Nobody is turned away for having missed messages,** or for having sent some that were lost.
+  // **Nobody is turned away for having missed messages,** or for having sent up to a million that
+  // were lost.
   claim succeeds == is_possible(theirs, session)
 
   // The number in a refusal is one that it's safe to go on from.
   claim if fails :too_low(unused) { unused == session.first_unused() }
+  claim if fails :jumped(unused) { unused == session.first_unused() }
+
+  // A jump is only reported if the numbers are neither too low nor too high.
+  claim (fails :jumped(_))
+    == (not session.is_in_reach(theirs.next_out) and theirs.next_in <= session.next_out)
 
   if theirs.next_out < session.first_unused() { fail Ending.too_low(session.first_unused()) }
   if theirs.next_in > session.next_out { fail Ending.too_high(session.next_out) }
+  session.refuse_jump(theirs.next_out)
 }
 
 pub fn log_in(edit state: State, wholesaler: Str, theirs: Position) -> (Ticket, Session) {
@@ -72,7 +82,7 @@ pub fn log_in(edit state: State, wholesaler: Str, theirs: Position) -> (Ticket, 
   claim if succeeds { rules_out_lower(state.session(wholesaler), theirs) }
 
   // **No line uses up more than a million numbers.**
-  claim is_no_jump(was, state.session(wholesaler))
+  claim was.is_in_reach(state.session(wholesaler).first_unused())
 
   // **It keeps the session's other numbers,** and its ticket takes the place of the last one.
   claim if succeeds {
@@ -105,7 +115,7 @@ pub fn announce(edit state: State, ticket: Ticket, theirs: Position) -> Session 
   claim if succeeds { rules_out_lower(state.session(ticket.wholesaler), theirs) }
 
   // **No line uses up more than a million numbers.**
-  claim is_no_jump(was, state.session(ticket.wholesaler))
+  claim was.is_in_reach(state.session(ticket.wholesaler).first_unused())
 
   claim if succeeds {
     result == state.session(ticket.wholesaler)

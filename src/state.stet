@@ -3,7 +3,10 @@ import server/saved_state
 import server/store
 import ./arrivals { Arrivals }
 import ./counting { count_between }
+import ./endings { Ending }
 import ./messages { Message, NextNumber, Number }
+
+const max_jump = 1_000_000  // How many of a wholesaler's numbers one line may use up.
 
 // A wholesaler's session, which outlives its connections.
 pub data Session {
@@ -29,10 +32,15 @@ pub fn Session.first_unused(self) -> NextNumber {
   max(@arrivals.end, @announced)
 }
 
-// Whether a change has used up at most a million of the wholesaler's numbers. The limit is
+// Whether the first unused number may be moved up to this one by a single line. The limit is
 // README.md's, and not the code's.
-pub spec fn is_no_jump(before: Session, after: Session) -> Bool {
-  after.first_unused() - before.first_unused() <= 1_000_000
+pub spec fn Session.is_in_reach(self, next: Int) -> Bool { next - @first_unused() <= 1_000_000 }
+
+// Refuses a line that would use every number below `next`, if that's too far ahead to be true.
+pub fn Session.refuse_jump(self, next: NextNumber) {
+  claim succeeds == @is_in_reach(next)
+
+  if next > @first_unused() + max_jump { fail Ending.jumped(@first_unused()) }
 }
 
 // One direction of every session, by wholesaler and number.
