@@ -1,0 +1,46 @@
+// Which tokens the server starts with.
+import server/scenarios { connect_to, main_host, start, start_command }
+import ./main
+import ./scenes { send, token }
+
+with scenarios
+
+const addresses = "--listen 127.0.0.1:8090 --office 127.0.0.1:7001"
+
+// The scene has to start the server itself.
+fn with_settings(wholesalers: Str, office_token: Str, scene: fn()) {
+  settings = ["WHOLESALERS={wholesalers}", "OFFICE_TOKEN={office_token}", "DATA=data"]
+  scenarios.run(main.main, autostart: false, settings: settings, scene)
+}
+
+// All of standard error is compared, so it can't show any of the setting's value.
+fn expect_refusal(setting: Str) {
+  server = start_command(addresses)
+  expect server.wait_for_exit(5s) == 2
+  expect server.stdout() == ""
+  expect server.stderr()
+    == "error: {setting}: every token has to be 16 to 1,024 bytes, with no space\n"
+  expect main_host().edit_disk(disk => disk.files.is_empty())
+}
+
+fn expect_logins(anns_token: Str, office_token: Str) {
+  start(addresses.words().map(word => "{word}"))
+  expect send("ann", ["LOGIN {anns_token} 1 1"]) == ["WELCOME 1 1"]
+  connect_to("office", 7001)
+  expect send("office", ["LOGIN {office_token}"]) == ["WELCOME"]
+}
+
+test "the server doesn't start with a token that's too short, too long or has a space" {
+  bad = each("x".repeat(15), "x".repeat(1_025), "ann 0123456789abcdef")
+  if each(true, false) {
+    with_settings("ann:{bad}", token("office"), () => expect_refusal("WHOLESALERS"))
+  } else {
+    with_settings("ann:{token("ann")}", bad, () => expect_refusal("OFFICE_TOKEN"))
+  }
+}
+
+test "the shortest and the longest tokens can log in" {
+  size = each(16, 1_024)
+  (anns, offices) = ("a".repeat(size), "o".repeat(size))
+  with_settings("ann:{anns}", offices, () => expect_logins(anns, offices))
+}
