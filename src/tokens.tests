@@ -1,4 +1,5 @@
 // Which tokens the server starts with.
+import json
 import server/scenarios { connect_to, main_host, start, start_command }
 import ./main
 import ./scenes { send, token }
@@ -43,4 +44,62 @@ test "the shortest and the longest tokens can log in" {
   size = each(16, 1_024)
   (anns, offices) = ("a".repeat(size), "o".repeat(size))
   with_settings("ann:{anns}", offices, () => expect_logins(anns, offices))
+}
+
+type Place = office | first_pair | last_pair | second_of_anns | json_object
+type OddPart = nothing | space | colon | backslash | brace | two_bytes
+type Edge = start | middle | end
+
+// A token of this many bytes. Its odd part could mislead whatever splits or measures a setting.
+fn token_with(size: Int, odd_part: OddPart, edge: Edge) -> Text {
+  odd = match odd_part {
+    :nothing => ""
+    :space => " "
+    :colon => ":"
+    :backslash => `\`
+    :brace => "\{"
+    :two_bytes => "é"
+  }
+
+  rest = "x".repeat(size - odd.size)
+  at = match edge {
+    :start => 0
+    :middle => rest.size / 2
+    :end => rest.size
+  }
+
+  "{rest[..at]}{odd}{rest[at..]}"
+}
+
+type SizeChoice = Int where 0 <= it <= 7
+const sizes = [4, 15, 16, 17, 1_024, 1_025, 3_000, 20_000]
+
+test "wherever a token is given, the server starts just if it's within the rule, and it logs in" (
+  choice: SizeChoice,
+  odd_part: OddPart,
+  edge: Edge,
+  place: Place,
+) {
+  drawn = token_with(sizes[choice], odd_part, edge)
+  wholesalers = match place {
+    :office => "ann:{token("ann")}"
+    :first_pair => "ann:{drawn},bo:{token("bo")}"
+    :last_pair => "bo:{token("bo")},ann:{drawn}"
+    :second_of_anns => "ann:{token("ann")},ann:{drawn},bo:{token("bo")}"
+    :json_object => " {json.object().put(token("bo"), "bo").put(drawn, "ann").finish()}"
+  }
+
+  (setting, anns, offices) = if place is :office {
+    ("OFFICE_TOKEN", token("ann"), drawn)
+  } else {
+    ("WHOLESALERS", drawn, token("office"))
+  }
+
+  with_settings(wholesalers, offices, () => {
+    if 16 <= sizes[choice] <= 1_024 and odd_part is not :space {
+      expect_logins(anns, offices)
+    } else {
+      expect_refusal(setting)
+    }
+  })
 }
