@@ -6,7 +6,6 @@ SPEC.md is a brief, so these were decided here.
 - **Who sends what?** Either side may send all three kinds. The office's queue gets a wholesaler's offers and confirmations as well as its orders.
 - **Do numbers start again each day?** No. A wholesaler has one session for good, and its journal is never trimmed. There's no quota either, so a wholesaler with a valid token can fill the disk, at tens of MB a second. Logins, messages and `SEND`s then get `BYE down`. The alternative is a daily quota for each wholesaler.
 - **What does it mean to end a session?** The connection closes, and the wholesaler may log in again at once with the right numbers. Nothing resets them.
-- **Should a short token be refused?** It isn't. One of under 16 bytes only gets a warning as the server starts, and behind a tunnel nothing limits guesses at it, so four digits fall in under a second. The alternative is not to start with one.
 
 ## What must always hold
 1. Every order that a wholesaler sends reaches the office's queue once, in the order of its session's numbers.
@@ -20,6 +19,7 @@ SPEC.md is a brief, so these were decided here.
 9. A connection that's been replaced doesn't keep its slot by not reading.
 10. Once a wholesaler's `out` has been accepted, a lower one never is, even after a crash.
 11. A line that's refused leaves the session's numbers as they were, and no line uses up more than 1,000,000 of them.
+12. A server that's running has no token that's under 16 bytes, or that can't log in.
 
 ## Other rules
 - An offer has expired from the very moment that it names, by the server's clock as each page of 256 numbers is sent. Its time is passed on in UTC.
@@ -32,5 +32,6 @@ SPEC.md is a brief, so these were decided here.
 - A session that was journaled before announcements were saved has announced nothing, and keeps whatever numbers have arrived.
 - The office has one queue, so two of its connections are shown the same items. The next command on a connection cuts a `FETCH`'s wait short.
 - When the disk is full, the office can still fetch and acknowledge, for as long as the store's reserve lasts.
-- A token that has a space, or doesn't fit in a line, is accepted at the start but can never log in.
+- A refused token's message names the setting and the rule, and shows nothing of the setting's value. A token with an ASCII control character is refused too.
+- WHOLESALERS may also be a JSON object from each token to its name, and `{}` has no wholesalers.
 - The server doesn't start if a wholesaler has the office's token, or a name that isn't one word.

@@ -9,7 +9,7 @@ A TCP server that keeps a numbered, two-way trading session with each of a flowe
     OFFICE_TOKEN=office-0123456789abcdef \
     tmp/main --listen 127.0.0.1:7000 --office 127.0.0.1:7001
 
-WHOLESALERS has a `name:token` pair for each wholesaler. Make real tokens from 16 random bytes. The journal is kept in the folder that DATA names, or else in `data`. After the first start, set DATA_THERE=1, so that the server won't begin an empty journal if that folder is missing. The server doesn't encrypt, so on a network that you don't trust, put it behind a TLS tunnel.
+WHOLESALERS has a `name:token` pair for each wholesaler. Make real tokens from 16 random bytes. Every token, the office's too, has to be 16 to 1,024 bytes with no space, or the server exits with code 2 before it listens or touches its data. The journal is kept in the folder that DATA names, or else in `data`. After the first start, set DATA_THERE=1, so that the server won't begin an empty journal if that folder is missing. The server doesn't encrypt, so on a network that you don't trust, put it behind a TLS tunnel.
 
 ## An example
 Ann's connection dropped. Her first order was lost, and meanwhile the office (port 7001) has sent her two messages. `>` marks what a client sends.
@@ -131,4 +131,4 @@ The store also checks every change as it runs, and saves nothing if a session's 
 
 A resend or a fetch panics, and ends its connection, if a message is missing from the journal. The rules above say that none is, and it's proved that no page goes past the journal's end, as long as that never moves back. But no single proof rules those panics out.
 
-The rest is only tested: reading lines, including those that are cut, parsing and writing them, takeovers and freeing the connection that they replace, timeouts, the limit on wrong tokens, acknowledging on a full disk, and recovery from crashes, power failures and bad disks. test/run.stet tries the built server with a full buffer, large resends in both directions, 200 wholesalers at once, resends that are abandoned, and more connections than it has room for.
+The rest is only tested: reading lines, including those that are cut, parsing and writing them, takeovers and freeing the connection that they replace, timeouts, refusing a bad token at the start, the limit on wrong tokens, acknowledging on a full disk, and recovery from crashes, power failures and bad disks. test/run.stet tries the built server with a full buffer, large resends in both directions, 200 wholesalers at once, resends that are abandoned, and more connections than it has room for.

@@ -15,6 +15,7 @@ import ./office_queue
 import ./outgoing
 import ./protocol
 import ./state { State, database }
+import ./tokens
 import ./wholesaler
 import ./incoming
 
@@ -29,6 +30,10 @@ claim never uses outgoing.post except [office.talk]
 // **Messages only come in where the connection's login is checked.**
 claim never uses incoming.receive except [wholesaler.Link.receive]
 
+// **Tokens are only loaded where they're checked.**
+claim never uses config.tokens_from_env except [tokens.for_wholesalers]
+claim never uses config.token_from_env except [tokens.for_office]
+
 data Options is cli.Cli {
   listen: net.Address,  // where wholesalers connect
   office: net.Address,  // where the office connects
@@ -39,8 +44,8 @@ data Options is cli.Cli {
 fn main() {
   system.private_file_modes()  // so that this machine's other users can't read what it saves
   options = cli.read<Options>("flowers")
-  wholesaler_tokens = config.tokens_from_env("WHOLESALERS")
-  office_token = config.token_from_env("OFFICE_TOKEN", "office")
+  wholesaler_tokens = tokens.for_wholesalers()
+  office_token = tokens.for_office()
   if wholesaler_tokens.overlaps(office_token) {
     fail config.exit_error(2, "a wholesaler has the office's token")
   }

@@ -103,3 +103,15 @@ test "wherever a token is given, the server starts just if it's within the rule,
     }
   })
 }
+
+test "a list that can't be read, or a token that would break its line, stops the server too" {
+  good = token("ann")
+  wholesalers =
+    each(good, "ann:{good},", "\{\"{good}\"", "ann:{good}\r", "\{\"a\\n{good}\":\"ann\"}")
+  with_settings(wholesalers, token("office"), () => {
+    server = start_command(addresses)
+    expect server.wait_for_exit(5s) == 2
+    expect server.stderr().starts_with("error: WHOLESALERS: ")
+    expect not server.stderr().contains(good)
+  })
+}
