@@ -1,11 +1,7 @@
 # Notes
 
 ## Open questions
-SPEC.md is a brief, so these were decided here.
-- **What do the bytes look like?** Lines of text, which README.md describes. The recovery is modeled on FIX, but only offers, orders and confirmations have numbers.
-- **Who sends what?** Either side may send all three kinds. The office's queue gets a wholesaler's offers and confirmations as well as its orders.
-- **Do numbers start again each day?** No. A wholesaler has one session for good, and its journal is never trimmed. There's no quota either, so a wholesaler with a valid token can fill the disk, at tens of MB a second. Logins, messages and `SEND`s then get `BYE down`. The alternative is a daily quota for each wholesaler.
-- **What does it mean to end a session?** The connection closes, and the wholesaler may log in again at once with the right numbers. Nothing resets them.
+There are none.
 
 ## What must always hold
 1. Every order that a wholesaler sends reaches the office's queue once, in the order of its session's numbers.

@@ -11,6 +11,8 @@ A TCP server that keeps a numbered, two-way trading session with each of a flowe
 
 WHOLESALERS has a `name:token` pair for each wholesaler. Make real tokens from 16 random bytes. Every token, the office's too, has to be 16 to 1,024 bytes with no space, or the server exits with code 2 before it listens or touches its data. The journal is kept in the folder that DATA names, or else in `data`. After the first start, set DATA_THERE=1, so that the server won't begin an empty journal if that folder is missing. The server doesn't encrypt, so on a network that you don't trust, put it behind a TLS tunnel.
 
+A wholesaler has one session for good. Its numbers never start again, and its journal is never trimmed. There's no disk quota, so one wholesaler can fill the disk, after which logins, messages and `SEND`s get `BYE down`. The remedy for a runaway wholesaler is to remove its token from WHOLESALERS and restart. What it has already sent stays in the journal and the queue.
+
 ## An example
 Ann's connection dropped. Her first order was lost, and meanwhile the office (port 7001) has sent her two messages. `>` marks what a client sends.
 
@@ -89,7 +91,7 @@ Every number below the server's `in` is safely on disk, so a wholesaler can forg
 A command that gets `REFUSED` has changed nothing. The reasons are `unknown-wholesaler`, `key-reused` (for a different message), `no-such-order` (to confirm), `not-fetched` (on this connection) and `out-of-numbers`.
 
 ### How a connection ends
-The server sends `BYE` and a reason. The session's numbers are kept for the next login.
+The server sends `BYE` and a reason. The session's numbers are kept, and the wholesaler may log in again at once.
 
 | Reason | Meaning |
 |-|-|

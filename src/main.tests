@@ -1,6 +1,6 @@
 // Starting, stopping and signing in.
 import server/scenarios { checkpoint, connect_to, send_sigterm }
-import ./scenes { log_in, send, token, with_server }
+import ./scenes { log_in, log_in_office, queued, send, token, with_server }
 
 with scenarios
 
@@ -45,6 +45,20 @@ test "the server doesn't start if a wholesaler has the office's token, or a name
     setting = each("OFFICE_TOKEN={token("ann")}", "WHOLESALERS=van dijk:{token("ann")}")
     scenarios.start([setting])
     expect since.exit_codes() == [2]
+  })
+}
+
+test "a wholesaler whose token is removed is shut out at the next start, and its orders are kept" {
+  with_server(() => {
+    _ = log_in("ann", 1, 1)
+    _ = send("ann", ["NEW 1 ORDER roses"])
+    send_sigterm()
+    scenarios.start(["WHOLESALERS=bo:{token("bo")}"])
+
+    expect log_in("ann", 2, 1) == ["BYE denied", "(closed)"]
+    expect log_in("bo", 1, 1) == ["WELCOME 1 1"]
+    log_in_office()
+    expect queued() == ["1 ann 1 ORDER roses"]
   })
 }
 
