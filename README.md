@@ -122,7 +122,7 @@ These hold on a new server and after every change, including any kind that's add
 These are about the functions that decide, and how connections call them.
 - **Receiving.** Of the messages and gaps that are read together, all count up to the first that's refused, and the rest add nothing. An order or confirmation that's accepted is in the journal as it was sent. A message is refused as too low exactly when its number has arrived and it has no repeat mark. The only other refusals are of a repeat that conflicts, of a jump, and of something early when the session is at a limit. Closing the connection is only tested.
 - **Comparing numbers.** A login's or a heartbeat's numbers pass exactly when the wholesaler is past all of its own that are used, doesn't jump, and claims none that the server hasn't given out. One that's accepted leaves its `out` as the first unused number, so that no lower `out` can pass, and changes no other number. One that's refused changes nothing. A heartbeat isn't answered until it has passed. A connection's messages and announcements are only taken while its login is the latest. That an announcement is on disk before it's answered is only tested.
-- **Jumps.** No login, heartbeat, message or gap moves the first unused number up by more than 1,000,000, and one that wouldn't is never refused as a jump.
+- **Jumps.** No login, heartbeat, message or gap moves the first unused number up by more than 1,000,000. Only a line that would do so is refused as a jump.
 - **Missing ranges.** The ranges worked out between two numbers hold exactly those that haven't arrived. When they're asked for is only tested.
 - **Resending.** A connection's pages of repeats join up to just the numbers that it asked for, in that order, and come before anything new. Its new pages join up too, and only have numbers past those that it was sent before. A page's lines account for each of its numbers, once and in order, and have the page's mark. A gap covers only expired offers, and never an order or a confirmation. Each message is the one journaled under its number, and isn't an expired offer. It's only tested that a connection starts from the number in its `WELCOME`, passes on each `RESEND`, goes on until no page is left, and reads the clock for each.
 - **The office's messages.** A `SEND` with a new key takes the session's next number, unless it confirms no queued order or the numbers have run out. One with a used key changes nothing, and gets the earlier number if its message is the same. Refusing an unknown wholesaler is only tested.

@@ -116,9 +116,13 @@ fn Link.handle(edit self, edit connection: Connection, request: Request) {
 
 // Returns the session as it is on disk.
 fn Link.accept_heartbeat(self, theirs: Position) -> Session {
-  // **A heartbeat is only accepted once it's been compared, and its `out` is the first unused
-  // number.**
+  // **A heartbeat is only accepted if it passes a comparison with its own session.**
   claim if succeeds { login.compare(theirs: theirs) returned _ }
+  claim before login.compare(compared, _) {
+    any Ticket.session(_, _) returned own { identical(compared, own) }
+  }
+
+  // **By then, its `out` is the first unused number.**
   claim if succeeds { result.first_unused() == theirs.next_out }
 
   session = @ticket.session(database.state())
