@@ -7,7 +7,7 @@ There are none.
 1. Every order that a wholesaler sends reaches the office's queue once, in the order of its session's numbers.
 2. An order stays in the queue until the office acknowledges it.
 3. A resend accounts for every number that was asked for, and marks its messages as repeats.
-4. A resend never skips an order, a confirmation or an offer that still stands, and never sends an offer that has expired.
+4. A resend never skips an order, a confirmation, a decline or an offer that still stands, and never sends an offer that has expired.
 5. A number that's too low and isn't marked as a repeat ends the session, and changes nothing.
 6. A number never comes to mean a second message, even after a crash or a power failure.
 7. A wholesaler reaches only its own session, and only the office reaches the queue. Nothing that a wholesaler is told depends on another's trade.
@@ -16,16 +16,21 @@ There are none.
 10. Once a wholesaler's `out` has been accepted, a lower one never is, even after a crash.
 11. A line that's refused leaves the session's numbers as they were, and no line uses up more than 1,000,000 of them.
 12. A server that's running has no token that's under 16 bytes, or that can't log in.
+13. The office never gives an order a second answer, even from two desks at once or after a crash.
+14. A queued order is listed and counted as open until its wholesaler has said that it has the answer, and once closed it stays closed.
 
 ## Other rules
 - An offer has expired from the very moment that it names, by the server's clock as each page of 256 numbers is sent. Its time is passed on in UTC.
-- A wholesaler's offer is queued even if it has expired, and its confirmation even if it names no order. The office judges those.
+- A wholesaler's offer is queued even if it has expired, and its confirmation or decline even if it names no order, or one that it has answered before. The office judges those.
 - If a wholesaler's gap covers a message that's already held, that message is still queued. A gap over numbers that have arrived is never too low.
 - The lines before one that ends a connection still count, and those after it don't.
 - The server finishes its resends, in the order that they were asked for, before it sends anything new.
 - A login that's refused leaves the wholesaler's open connection alone.
-- A heartbeat that announces nothing new needs no write, so it's answered even when the disk is full. One that announces more then gets `BYE down`.
+- A heartbeat with nothing new in either number needs no write. When the disk is full, one that announces a new `out` gets `BYE down`, and any other is answered, though its receipt may be dropped. If a receipt can't be saved for any other reason, its heartbeat gets `BYE down`.
+- A receipt counts whole or not at all, however many answers it covers.
 - A session that was journaled before announcements were saved has announced nothing, and keeps whatever numbers have arrived.
+- In a journal from before receipts, an order's first confirmation is its answer, and nothing is received until its wholesaler next logs in. Any later confirmations are still resent.
+- A name that has several tokens has one line in `SESSIONS`.
 - The office has one queue, so two of its connections are shown the same items. The next command on a connection cuts a `FETCH`'s wait short.
 - When the disk is full, the office can still fetch and acknowledge, for as long as the store's reserve lasts.
 - A refused token's message names the setting and the rule, and shows nothing of the setting's value. A token with an ASCII control character is refused too.
