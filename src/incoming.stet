@@ -63,7 +63,7 @@ pub fn receive(edit state: State, wholesaler: Text, frame: Frame) {
     succeeds or (frame is :gap(span) and not was.is_in_reach(span.last + 1))
   }
 
-  // **An order or a confirmation that's accepted is in the journal,** even if it came as a repeat.
+  // **An order, confirmation or decline that's accepted is in the journal,** even as a repeat.
   claim if frame is :message(_, number, message) and message is not :offer(_, _) and succeeds {
     state.received.row((wholesaler, number)) == some(message)
   }

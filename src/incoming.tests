@@ -36,6 +36,13 @@ test "an order that the office would never see isn't quietly taken for a repeat"
   expect outcome([gap(1, 1), :message(:repeat, 1, :offer(Moment.epoch(), "x"))]) == ([], none)
 }
 
+test "a decline is queued like any message, and can't have been skipped or been a confirmation" {
+  decline: Frame = :message(:repeat, 2, :decline(7, "no"))
+  expect outcome([decline, decline, gap(1, 3)]) == ([2], none)
+  expect outcome([gap(1, 2), decline]) == ([], :conflict(2))
+  expect outcome([:message(:new, 2, :confirmation(7, "no")), decline]) == ([], :conflict(2))
+}
+
 test "a full buffer refuses early messages, but takes the one that it's waiting for" {
   early = List.filled_by(10_000, i => order(i + 2))
   expect outcome(early + [order(10_002)]) == ([], :too_far_ahead)

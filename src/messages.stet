@@ -25,12 +25,22 @@ pub type Message =
   | offer(expires: Moment, details: Details)
   | order(details: Details)
   | confirmation(order: Number, details: Details)  // `order` is the other side's number for it.
+  | decline(order: Number, details: Details)
+
+// The order that this confirms or declines.
+pub fn Message.answered_order(self) -> Number? {
+  match self {
+    :confirmation(order, _) | :decline(order, _) => order
+    :offer(_, _) | :order(_) => none
+  }
+}
 
 pub fn Message.words(self) -> Text {
   match self {
     :offer(expires, details) => "OFFER {time.format(expires)} {details}"
     :order(details) => "ORDER {details}"
     :confirmation(order, details) => "CONFIRM {order} {details}"
+    :decline(order, details) => "DECLINE {order} {details}"
   }
 }
 

@@ -17,7 +17,7 @@ pub fn post(edit state: State, wholesaler: Str, key: SendKey, message: Message) 
   claim if fails { identical(state, old state) }
   claim only_affects(old state, state, wholesaler)
 
-  // **A message with a new key is accepted,** unless it confirms nothing or no number is left.
+  // **A message with a new key is accepted,** unless it answers no order or no number is left.
   claim if keyed is none {
     succeeds == (next_out <= messages.max_number and may_be_sent(old state, wholesaler, message))
   }
@@ -43,7 +43,7 @@ pub fn post(edit state: State, wholesaler: Str, key: SendKey, message: Message) 
     return earlier
   }
 
-  if message is :confirmation(order, _) and not was_ordered(state, wholesaler, order) {
+  if message.answered_order() is some(order) and not was_ordered(state, wholesaler, order) {
     fail Refusal.no_such_order
   }
 
@@ -61,9 +61,9 @@ fn was_ordered(state: State, wholesaler: Str, number: Number) -> Bool {
   number < state.next_in(wholesaler) and state.received.get((wholesaler, number)) is some(:order(_))
 }
 
-// A confirmation has to name one of this wholesaler's orders, with no number missing before it.
+// An answer has to name one of this wholesaler's orders, with no number missing before it.
 spec fn may_be_sent(state: State, wholesaler: Str, message: Message) -> Bool {
-  if message is :confirmation(order, _) {
+  if message is :confirmation(order, _) | :decline(order, _) {
     state.received.row((wholesaler, order)) is some(:order(_))
       and every number in 1..order + 1 { state.session(wholesaler).arrivals.includes(number) }
   }

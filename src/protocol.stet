@@ -73,6 +73,7 @@ fn parse_message(words: [Str]) -> Message? {
     ["OFFER", expires, ..] => :offer(try time.parse(expires), try parse_details(words[2..]))
     ["ORDER", ..] => :order(try parse_details(words[1..]))
     ["CONFIRM", order, ..] => :confirmation(try parse_number(order), try parse_details(words[2..]))
+    ["DECLINE", order, ..] => :decline(try parse_number(order), try parse_details(words[2..]))
     else => none
   }
 }

@@ -4,6 +4,7 @@ test "a message reads back as it was written" {
     "ORDER {"x".repeat(1_000)}",
     "OFFER 2027-03-01T09:05:00.250Z tulips",
     "CONFIRM 1000000000000000 ok",
+    "DECLINE 1000000000000000 sold out",
   )
   expect parse_message(words.split(' ').list())?.words() == some(words)
 }
@@ -27,6 +28,9 @@ test "a malformed message is refused" {
     "CONFIRM +1 ok",
     "CONFIRM 1000000000000001 ok",
     "CONFIRM 99999999999999999999 ok",
+    "DECLINE 0 sold out",
+    "DECLINE 1",
+    "DECLINE sold out",
   )
   expect parse_command("SEND ann k {words}") is none
 }

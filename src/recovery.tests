@@ -151,14 +151,14 @@ fn Wholesaler.due_from_office(self) -> List<Text> {
   })
 }
 
-// The office confirms the wholesaler's latest order, which is refused unless that has been queued.
-fn confirm_latest_order(edit wholesaler: Wholesaler, serial: Int) {
+// The office answers the wholesaler's latest order, which is refused unless that has been queued.
+fn answer_latest_order(edit wholesaler: Wholesaler, verb: Str, serial: Int) {
   order = (wholesaler.sent.find_last_where(it => it.starts_with("ORDER")) else return) + 1
   is_queued = every number in 1..order + 1 {
     wholesaler.delivered.has(number) or wholesaler.skipped.has(number)
   }
 
-  message = "CONFIRM {order} lot {serial}"
+  message = "{verb} {order} lot {serial}"
   reply = send("office", ["SEND {wholesaler.name} c{serial} {message}"])
   if is_queued {
     wholesaler.posted.push(message)
@@ -169,7 +169,7 @@ fn confirm_latest_order(edit wholesaler: Wholesaler, serial: Int) {
 }
 
 type Who = ann | bo
-type Kind = order | confirmation | lasting_offer | brief_offer | stale_offer
+type Kind = order | confirmation | decline | lasting_offer | brief_offer | stale_offer
 type FewLines = Int where 0 <= it <= 10
 
 type Event =
@@ -190,6 +190,7 @@ fn compose(kind: Kind, serial: Int) -> Text {
   match kind {
     :order => "ORDER lot {serial}"
     :confirmation => "CONFIRM 1 lot {serial}"
+    :decline => "DECLINE 1 lot {serial}"
     :lasting_offer => "OFFER {time.format(hour + 100h)} lot {serial}"
     :brief_offer => "OFFER {time.format(hour + 1h)} lot {serial}"
     :stale_offer => "OFFER {time.format(hour)} lot {serial}"
@@ -205,7 +206,10 @@ fn Market.apply(edit self, event: Event, serial: Int) {
   match event {
     :wholesaler_sends(who, kind, is_lost) =>
       @wholesalers[Int(who)].say(compose(kind, serial), is_lost)
-    :office_sends(who, :confirmation) => confirm_latest_order(edit @wholesalers[Int(who)], serial)
+    :office_sends(who, :confirmation) =>
+      answer_latest_order(edit @wholesalers[Int(who)], "CONFIRM", serial)
+    :office_sends(who, :decline) =>
+      answer_latest_order(edit @wholesalers[Int(who)], "DECLINE", serial)
     :office_sends(who, kind) => {
       message = compose(kind, serial)
       post(who.name, message)

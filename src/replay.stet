@@ -5,7 +5,7 @@ import ./state { Journal }
 fn has_expired(message: Message, now: Moment) -> Bool {
   match message {
     :offer(expires, _) => expires <= now
-    :order(_) | :confirmation(_, _) => false
+    :order(_) | :confirmation(_, _) | :decline(_, _) => false
   }
 }
 
@@ -23,11 +23,12 @@ pub fn frames(
   // **Each frame is true to the journal.**
   claim every frame in result { is_faithful(frame, journal, wholesaler, mark, now) }
 
-  // **No order or confirmation is skipped,** whatever the time is.
+  // **No order, confirmation or decline is skipped,** whatever the time is.
   claim every frame in result {
     if frame is :gap(skipped) {
       every number in skipped.first..skipped.last + 1 {
-        journal.row((wholesaler, number)) is not (some(:order(_)) | some(:confirmation(_, _)))
+        journal.row((wholesaler, number))
+          is not some(:order(_) | :confirmation(_, _) | :decline(_, _))
       }
     }
   }

@@ -16,6 +16,11 @@ test "each run of expired offers becomes one gap, which stays inside the range" 
   expect resend(journaled, 2, 3, 5) == ["GAP 2 2", "REPEAT 3 ORDER"]
 }
 
+test "a decline is never part of a gap" {
+  expect resend([offer(1), :decline(1, "x"), offer(1)], 1, 3, 5)
+    == ["GAP 1 1", "REPEAT 2 DECLINE", "GAP 3 3"]
+}
+
 test "an offer has expired at the very moment that it names" {
   expect resend([offer(5)], 1, 1, 4) == ["REPEAT 1 OFFER"]
   expect resend([offer(5)], 1, 1, 5) == ["GAP 1 1"]
