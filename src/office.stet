@@ -31,7 +31,7 @@ pub fn talk(edit connection: Connection, tokens: config.Tokens, wholesalers: [Te
     connection.mark_idle()  // A shutdown doesn't wait for a connection that is between commands.
     command = protocol.parse_command(connection.read_line(max_line_size)) else fail Ending.malformed
     reply = run(edit connection, command, wholesalers, edit last_shown) catch Refusal(refusal) {
-      "REFUSED {refusal.word}\n"
+      refusal.line()
     }
 
     connection.send(reply)

@@ -1,10 +1,8 @@
 import tasks
 import server/scenarios { power_loss, set_disk_fault, start, wait }
-import ./scenes { log_in, log_in_office, send, with_server }
+import ./scenes { ask, log_in, log_in_office, send, with_server }
 
 with scenarios
-
-fn ask(command: Str) -> List<Text> { send("office", [command]) }
 
 test "each wholesaler's messages are numbered from 1, through a power failure" {
   with_server(() => {

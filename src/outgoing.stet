@@ -17,12 +17,19 @@ pub fn post(edit state: State, wholesaler: Str, key: SendKey, message: Message) 
   claim if fails { identical(state, old state) }
   claim only_affects(old state, state, wholesaler)
 
-  // **A message with a new key is accepted,** unless it answers no order or no number is left.
+  // **A message with a new key is accepted,** unless it may not be sent or no number is left.
   claim if keyed is none {
     succeeds == (next_out <= messages.max_number and may_be_sent(old state, wholesaler, message))
   }
 
-  // **It takes the next number,** and uses up no other.
+  // **A second answer is told the number of the first.**
+  claim if fails :already_answered(first) {
+    keyed is none
+      and message is :confirmation(order, _) | :decline(order, _)
+      and state.answers.row((wholesaler, order)) == some(first)
+  }
+
+  // **A new message takes the next number,** and uses up no other.
   claim if keyed is none and succeeds {
     result == next_out
       and state.session(wholesaler)
@@ -43,8 +50,11 @@ pub fn post(edit state: State, wholesaler: Str, key: SendKey, message: Message) 
     return earlier
   }
 
-  if message.answered_order() is some(order) and not was_ordered(state, wholesaler, order) {
-    fail Refusal.no_such_order
+  if message.answered_order() is some(order) {
+    if not was_ordered(state, wholesaler, order) { fail Refusal.no_such_order }
+    if state.answers.get((wholesaler, order)) is some(first) {
+      fail Refusal.already_answered(first)
+    }
   }
 
   var session = state.session(wholesaler)
@@ -53,6 +63,7 @@ pub fn post(edit state: State, wholesaler: Str, key: SendKey, message: Message) 
   state.sessions.put(wholesaler, session)
   state.sent.insert((wholesaler, number), message)
   state.sent_keys.insert((wholesaler, key), number)
+  if message.answered_order() is some(order) { state.answers.insert((wholesaler, order), number) }
   number
 }
 
@@ -61,10 +72,12 @@ fn was_ordered(state: State, wholesaler: Str, number: Number) -> Bool {
   number < state.next_in(wholesaler) and state.received.get((wholesaler, number)) is some(:order(_))
 }
 
-// An answer has to name one of this wholesaler's orders, with no number missing before it.
+// An answer has to name one of this wholesaler's orders that has none, with no number missing
+// before it.
 spec fn may_be_sent(state: State, wholesaler: Str, message: Message) -> Bool {
   if message is :confirmation(order, _) | :decline(order, _) {
     state.received.row((wholesaler, order)) is some(:order(_))
+      and state.answers.row((wholesaler, order)) is none
       and every number in 1..order + 1 { state.session(wholesaler).arrivals.includes(number) }
   }
 }

@@ -7,7 +7,7 @@ test "after the very last number, a new message is refused, but a retry is still
   expect post(edit state, "ann", "a", :order("buckets")) == last
 
   expect post(edit state, "ann", "b", :order("trolleys")) fails :out_of_numbers
-  expect Refusal.out_of_numbers.word == "out-of-numbers"
+  expect Refusal.out_of_numbers.line() == "REFUSED out-of-numbers\n"
   expect state.sent.size() == 1 and state.sent_keys.size() == 1
 
   expect post(edit state, "ann", "a", :order("buckets")) == last

@@ -151,7 +151,17 @@ fn Wholesaler.due_from_office(self) -> List<Text> {
   })
 }
 
-// The office answers the wholesaler's latest order, which is refused unless that has been queued.
+// The number of the office's confirmation or decline of this order.
+fn Wholesaler.answer_to(self, order: Int) -> Int? {
+  at = try @posted.find_where(it => {
+    it.starts_with("CONFIRM {order} ") or it.starts_with("DECLINE {order} ")
+  })
+
+  at + 1
+}
+
+// The office answers the wholesaler's latest order, which is refused unless that has been queued
+// and has no answer.
 fn answer_latest_order(edit wholesaler: Wholesaler, verb: Str, serial: Int) {
   order = (wholesaler.sent.find_last_where(it => it.starts_with("ORDER")) else return) + 1
   is_queued = every number in 1..order + 1 {
@@ -160,7 +170,9 @@ fn answer_latest_order(edit wholesaler: Wholesaler, verb: Str, serial: Int) {
 
   message = "{verb} {order} lot {serial}"
   reply = send("office", ["SEND {wholesaler.name} c{serial} {message}"])
-  if is_queued {
+  if wholesaler.answer_to(order) is some(first) {
+    expect reply == ["REFUSED already-answered {first}"]
+  } else if is_queued {
     wholesaler.posted.push(message)
     expect reply == ["SENT {wholesaler.posted.size}"]
   } else {

@@ -43,6 +43,8 @@ pub fn log_in_office(connection: Str = "office") {
   expect send(connection, ["LOGIN {token("office")}"]) == ["WELCOME"]
 }
 
+pub fn ask(command: Str) -> List<Text> { send("office", [command]) }
+
 // Has the office send a message, under a key that's used for no other.
 pub fn post(wholesaler: Str, message: Str) {
   reply = send("office", ["SEND {wholesaler} {scenarios.checkpoint().at} {message}"])

@@ -58,6 +58,8 @@ pub type State {
   pub received: Journal = store.Table(),
   // All that has ever been queued, by an id that counts from 1.
   pub queue: store.Table<Int, Entry, store.OnDisk> = store.Table(),
+  // The number of the office's answer to each order, by wholesaler and the order's number.
+  pub answers: store.Table<(Text, Int), Number, store.OnDisk> = store.Table(),
   // It has one row. If that were a plain field, each change to it would wake every connection.
   progress: store.Table<Text, Size> = store.Table(),
 }
@@ -99,6 +101,7 @@ pub State is saved_state.Stored {
       and after.sent_keys.all_old_rows(before.sent_keys, _ => false)
       and after.received.all_old_rows(before.received, _ => false)
       and after.queue.all_old_rows(before.queue, _ => false)
+      and after.answers.all_old_rows(before.answers, _ => false)
     kept_history_is_fixed =
       tx.keeps_rule("what's journaled or queued is never changed or removed", history_is_fixed)
     proved require kept_history_is_fixed
@@ -125,6 +128,18 @@ pub State is saved_state.Stored {
     })
 
     tx.guard_rule("the messages whose turn has come are queued once, in order", all_are_queued)
+
+    is_only_answer = after.sent.all_changes(before.sent, ((wholesaler, number), _, message) => {
+      if message?.answered_order() is some(order) {
+        not before.answers.has((wholesaler, order))
+          and after.answers.get((wholesaler, order)) == some(number)
+      } else {
+        true
+      }
+    })
+
+    kept_is_only_answer = tx.keeps_rule("an order is never given a second answer", is_only_answer)
+    proved require kept_is_only_answer
 
     is_in_queue = before.acknowledged() <= after.acknowledged() <= after.queue.size()
     tx.guard_rule("acknowledgments only move forward, over what's been queued", is_in_queue)

@@ -3,8 +3,8 @@ import ./incoming
 import ./messages { Span }
 
 // Returns whether the rules allow this edit. It starts from a State in which Ann's order 1 has been
-// queued and acknowledged, 2 was a gap, 3 is missing, and orders 4 and 5 are held. She has
-// announced 6 and 7.
+// queued, acknowledged and confirmed, 2 was a gap, 3 is missing, and orders 4 and 5 are held. She
+// has announced 6 and 7.
 fn is_allowed(make_edit: fn(edit State)) -> Bool {
   var before = State()
   frames = [order(1), :gap(Span { first: 2, last: 2 }), order(4), order(5)]
@@ -13,6 +13,7 @@ fn is_allowed(make_edit: fn(edit State)) -> Bool {
   before.set_acknowledged(1)
   before.sent.put(("ann", 1), :order("buckets"))
   before.sent_keys.put(("ann", "a"), 1)
+  before.send_answer(2, :confirmation(1, "yes"))
 
   var after = copy before, tx = saved_state.fake_tx("", Moment.epoch())
   make_edit(edit after)
@@ -34,6 +35,11 @@ fn State.fill_hole(edit self) {
 
 fn State.set_announced(edit self, next_out: NextNumber) {
   _ = @sessions.update("ann", session => session.announced = next_out)
+}
+
+fn State.send_answer(edit self, number: Number, answer: Message) {
+  @sent.put(("ann", number), answer)
+  @answers.put(("ann", answer.answered_order() else panic("it isn't an answer")), number)
 }
 
 test "when a hole is filled, just the held orders have to be queued, once each and in order" {
@@ -58,6 +64,14 @@ test "history can't be rewritten" {
   expect not is_allowed(state => state.received.remove(("ann", 4)))
   expect not is_allowed(state => state.queue.put(1, Entry { wholesaler: "bo", number: 1 }))
   expect not is_allowed(state => state.sessions.remove("ann"))
+}
+
+test "an answer has to be its order's first, and be recorded for good" {
+  expect is_allowed(state => state.send_answer(3, :decline(4, "no")))
+  expect not is_allowed(state => state.sent.put(("ann", 3), :decline(4, "no")))
+  expect not is_allowed(state => state.sent.put(("ann", 3), :decline(1, "no")))
+  expect not is_allowed(state => state.send_answer(3, :confirmation(1, "again")))
+  expect not is_allowed(state => state.answers.remove(("ann", 1)))
 }
 
 test "an announcement can't be taken back" {
