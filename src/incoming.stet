@@ -4,6 +4,7 @@ import ./counting { count_between, counts_add_up, counts_agree, counts_insert, c
 import ./endings { Ending }
 import ./isolation { only_affects }
 import ./messages { Frame, Message, NextNumber }
+import ./orders
 import ./state { Entry, Journal, State }
 
 // These only limit what comes early, so there's always room to fill the first hole.
@@ -170,6 +171,7 @@ fn enqueue(edit state: State, wholesaler: Text, start: NextNumber, stop: NextNum
     }
 
     state.queue.insert(last_id + at + 1, Entry { wholesaler, number })
+    orders.open_if_order(edit state, wholesaler, number)
   }
 
   due.size

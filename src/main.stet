@@ -12,6 +12,7 @@ import server/saved_state_disk
 import ./connections { serve }
 import ./office
 import ./office_queue
+import ./orders
 import ./outgoing
 import ./protocol
 import ./state { State, database }
@@ -22,10 +23,11 @@ import ./incoming
 // **Nothing but an acknowledgment takes an item from the queue.**
 claim never uses State.set_acknowledged except [office_queue.acknowledge]
 
-// **Only the office's connections can fetch, acknowledge or post.**
+// **Only the office's connections can fetch, acknowledge, post or list orders.**
 claim never uses office_queue.fetch except [office.talk]
 claim never uses office_queue.acknowledge except [office.talk]
 claim never uses outgoing.post except [office.talk]
+claim never uses orders.list_open except [office.talk]
 
 // **Messages only come in where the connection's login is checked.**
 claim never uses incoming.receive except [wholesaler.Link.receive]

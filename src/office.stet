@@ -6,16 +6,18 @@ import server/store
 import ./connections { max_line_size }
 import ./endings { Ending }
 import ./office_queue
+import ./orders
 import ./outgoing { SendKey }
 import ./protocol { Command }
 import ./refusals { Refusal }
 import ./state { database }
 
 pub fn talk(edit connection: Connection, tokens: config.Tokens, wholesalers: [Text]) {
-  // **Nothing is fetched, acknowledged or posted until the token has been accepted.**
+  // **Nothing is fetched, acknowledged, posted or listed until the token has been accepted.**
   claim before office_queue.fetch(_) { connections.authenticate returned _ }
   claim before office_queue.acknowledge(_, _, _) { connections.authenticate returned _ }
   claim before outgoing.post(_, _, _, _) { connections.authenticate returned _ }
+  claim before orders.list_open(_, _, _) { connections.authenticate returned _ }
 
   // **The office can't acknowledge past an item that was fetched on this connection.**
   claim before office_queue.acknowledge(_, _, shown) { shown == 0 or was_fetched_last(shown) }
@@ -49,12 +51,15 @@ fn run(
   wholesalers: [Text],
   edit last_shown: Int,
 ) -> Text {
-  // **Just what the office asked for is acknowledged or posted.**
+  // **Just what the office asked for is acknowledged, posted or listed.**
   claim before office_queue.acknowledge(_, id, shown) {
     command == :acknowledge(id) and shown == old last_shown
   }
 
   claim before outgoing.post(_, name, key, message) { command == :send(name, key, message) }
+  claim before orders.list_open(_, name, after) {
+    command is :open(asked, cursor) and name == asked and after == cursor
+  }
 
   claim last_shown == old last_shown or was_fetched_last(last_shown)
 
@@ -80,6 +85,11 @@ fn run(
       })
 
       "ACKED {id}\n"
+    }
+    :open(wholesaler, after) => {
+      if not wholesalers.has(wholesaler) { fail Refusal.unknown_wholesaler }
+      open = store.read_state(database.state(), state => orders.list_open(state, wholesaler, after))
+      "ORDERS {open.size}\n{open.map(order => order.line()).join("")}"
     }
     :logout => fail Ending.logout
   }

@@ -34,11 +34,13 @@ pub fn parse_request(line: [u8]) -> Request? {
 // ## From the office
 
 pub type WaitSeconds = Int where 0 <= it <= 60
+pub type Cursor = Int where 0 <= it <= messages.max_number
 
 pub type Command =
   | send(wholesaler: Text, key: SendKey, message: Message)
   | fetch(wait: WaitSeconds)
   | acknowledge(id: Size)
+  | open(wholesaler: Text, after: Cursor)
   | logout
 
 // Returns the token.
@@ -54,6 +56,7 @@ pub fn parse_command(line: [u8]) -> Command? {
       :send(wholesaler, try SendKey.of(key), try parse_message(words[3..]))
     ["FETCH", wait] => :fetch(try WaitSeconds.of(try wait.parse_digits(10)))
     ["ACK", id] => :acknowledge(try Size.of(try id.parse_digits(10)))
+    ["OPEN", wholesaler, after] => :open(wholesaler, try Cursor.of(try after.parse_digits(10)))
     ["LOGOUT"] => :logout
     else => none
   }
