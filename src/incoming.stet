@@ -86,6 +86,7 @@ pub fn receive(edit state: State, wholesaler: Text, frame: Frame) {
   }
 
   claim state.session(wholesaler).announced == was.announced
+  claim state.session(wholesaler).receipt == was.receipt
 
   // **The queue gains just the messages whose turn has come,** once each and in order.
   claim if succeeds {
@@ -250,6 +251,7 @@ spec fn takes_just(before: State, after: State, wholesaler: Text, frames: [Frame
   }
 
   none_is_announced = after.session(wholesaler).announced == before.session(wholesaler).announced
+  none_is_a_receipt = after.session(wholesaler).receipt == before.session(wholesaler).receipt
 
   numbers_are_added
     and none_is_too_low
@@ -257,6 +259,7 @@ spec fn takes_just(before: State, after: State, wholesaler: Text, frames: [Frame
     and none_is_made_up
     and none_jumps
     and none_is_announced
+    and none_is_a_receipt
 }
 
 spec fn carries(frame: Frame, number: Int, row: Message?) -> Bool {

@@ -1,4 +1,4 @@
-// Comparing numbers at a login or a heartbeat, and saving those that the wholesaler announces.
+// Comparing numbers at a login or a heartbeat, and saving the wholesaler's `out` and receipt.
 import ./endings { Ending }
 import ./isolation { only_affects }
 import ./messages { NextNumber, Number }
@@ -84,10 +84,18 @@ pub fn log_in(edit state: State, wholesaler: Str, theirs: Position) -> (Ticket, 
   // **No line uses up more than a million numbers.**
   claim was.is_in_reach(state.session(wholesaler).first_unused())
 
+  // **Its `in` is a receipt, which takes no earlier one back.**
+  claim if succeeds { result.1.receipt == max(was.receipt, theirs.next_in) }
+
   // **It keeps the session's other numbers,** and its ticket takes the place of the last one.
   claim if succeeds {
     result.1 == state.session(wholesaler)
-      and result.1 == Session { ..was, logins: result.1.logins, announced: theirs.next_out }
+      and result.1 == Session {
+        ..was,
+        logins: result.1.logins,
+        announced: theirs.next_out,
+        receipt: result.1.receipt,
+      }
       and result.1.logins > was.logins
       and result.0.wholesaler == wholesaler
       and result.0.is_current(state)
@@ -98,12 +106,12 @@ pub fn log_in(edit state: State, wholesaler: Str, theirs: Position) -> (Ticket, 
   var session = state.session(wholesaler)
   compare(session, theirs)
   session.logins += 1
-  session.announced = theirs.next_out
+  take_position(edit session, theirs)
   state.sessions.put(wholesaler, session)
   (Ticket { wholesaler, login: session.logins }, session)
 }
 
-// Saves a heartbeat's `out`, and returns the session as it then is.
+// Saves a heartbeat's `out` and `in`, and returns the session as it then is.
 pub fn announce(edit state: State, ticket: Ticket, theirs: Position) -> Session {
   spec was = (old state).session(ticket.wholesaler)
 
@@ -117,16 +125,24 @@ pub fn announce(edit state: State, ticket: Ticket, theirs: Position) -> Session 
   // **No line uses up more than a million numbers.**
   claim was.is_in_reach(state.session(ticket.wholesaler).first_unused())
 
+  // **Its `in` is a receipt, which takes no earlier one back.**
+  claim if succeeds { result.receipt == max(was.receipt, theirs.next_in) }
+
   claim if succeeds {
     result == state.session(ticket.wholesaler)
-      and result == Session { ..was, announced: theirs.next_out }
+      and result == Session { ..was, announced: theirs.next_out, receipt: result.receipt }
   }
 
   claim only_affects(old state, state, ticket.wholesaler)
 
   var session = ticket.session(state)
   compare(session, theirs)
-  session.announced = theirs.next_out
+  take_position(edit session, theirs)
   state.sessions.put(ticket.wholesaler, session)
   session
+}
+
+fn take_position(edit session: Session, theirs: Position) {
+  session.announced = theirs.next_out
+  session.receipt = max(session.receipt, theirs.next_in)
 }

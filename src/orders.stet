@@ -1,5 +1,5 @@
-// Follows each order from the office's queue to its answer.
-import ./messages { Details, Number }
+// Follows each order from the office's queue to the receipt for its answer.
+import ./messages { Details }
 import ./state { State }
 
 const page_size = 256
@@ -19,9 +19,15 @@ pub fn open_if_order(edit state: State, wholesaler: Text, number: Int) {
 
 // Returns the wholesaler's first open orders with numbers above `after`.
 pub fn list_open(state: State, wholesaler: Text, after: Int) -> List<OpenOrder> {
-  keys =
-    state.open_orders.all().under(wholesaler).after((wholesaler, after)).limit(page_size).keys()
-  keys.map(key => describe(state, wholesaler, key.1))
+  receipt = state.session(wholesaler).receipt
+  var found = List<OpenOrder>()
+  for row in state.open_orders.all().under(wholesaler).after((wholesaler, after)) {
+    if state.answers.get(row.key()) is some(answer) and answer < receipt { continue }
+    found.push(describe(state, wholesaler, row.key().1))
+    if found.size == page_size { break }
+  }
+
+  found
 }
 
 fn describe(state: State, wholesaler: Text, number: Int) -> OpenOrder {

@@ -15,6 +15,7 @@ pub data Session {
   arrivals: Arrivals = Arrivals(),
   held: Size = 0,  // How many messages have come early, and are waiting for a lower number.
   announced: NextNumber = 1,  // The `out` that was last saved from a login or a heartbeat.
+  receipt: NextNumber = 1,  // The highest `in` that has been saved. Lower answers are received.
 }
 
 // Whether one of the wholesaler's numbers has arrived, or is below an `out` that it has announced.
@@ -91,6 +92,16 @@ pub State is saved_state.Stored {
     })
 
     tx.guard_rule("a session's numbers never go back", numbers_rise)
+
+    receipts_hold = after.sessions.all_changes(before.sessions, (wholesaler, _, _) => {
+      was = before.session(wholesaler).receipt
+      session = after.session(wholesaler)
+      session.receipt == was or was < session.receipt <= session.next_out
+    })
+
+    kept_receipts_hold =
+      tx.keeps_rule("a receipt only moves forward, over what's been sent", receipts_hold)
+    proved require kept_receipts_hold
 
     used_stay_used = after.sessions.all_changes(before.sessions, (wholesaler, _, _) => {
       after.session(wholesaler).first_unused() >= before.session(wholesaler).first_unused()

@@ -4,7 +4,7 @@ import ./messages { Span }
 
 // Returns whether the rules allow this edit. It starts from a State in which Ann's order 1 has been
 // queued, acknowledged and confirmed, 2 was a gap, 3 is missing, and orders 4 and 5 are held. She
-// has announced 6 and 7.
+// has announced 6 and 7, and has the first of the office's two messages.
 fn is_allowed(make_edit: fn(edit State)) -> Bool {
   var before = State()
   frames = [order(1), :gap(Span { first: 2, last: 2 }), order(4), order(5)]
@@ -14,6 +14,10 @@ fn is_allowed(make_edit: fn(edit State)) -> Bool {
   before.sent.put(("ann", 1), :order("buckets"))
   before.sent_keys.put(("ann", "a"), 1)
   before.send_answer(2, :confirmation(1, "yes"))
+  _ = before.sessions.update("ann", session => {
+    session.next_out = 3
+    session.receipt = 2
+  })
 
   var after = copy before, tx = saved_state.fake_tx("", Moment.epoch())
   make_edit(edit after)
@@ -72,6 +76,15 @@ test "an answer has to be its order's first, and be recorded for good" {
   expect not is_allowed(state => state.sent.put(("ann", 3), :decline(1, "no")))
   expect not is_allowed(state => state.send_answer(3, :confirmation(1, "again")))
   expect not is_allowed(state => state.answers.remove(("ann", 1)))
+}
+
+test "a receipt can't be taken back, or cover what hasn't been sent" {
+  receipt: NextNumber = each(1..=4)
+  was_allowed = is_allowed(state => {
+    _ = state.sessions.update("ann", session => session.receipt = receipt)
+  })
+
+  expect was_allowed == (2 <= receipt <= 3)
 }
 
 test "an announcement can't be taken back" {

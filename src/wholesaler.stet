@@ -1,9 +1,11 @@
 // Handles a wholesaler's connection. It takes turns at sending and receiving, so that a long resend
 // in one direction doesn't hold up the other.
+import error
 import tasks
 import server/config
 import server/listener { Connection }
 import server/rules
+import server/saved_state
 import server/store
 import ./arrivals { Arrivals }
 import ./connections { max_line_size }
@@ -125,10 +127,23 @@ fn Link.accept_heartbeat(self, theirs: Position) -> Session {
   // **By then, its `out` is the first unused number.**
   claim if succeeds { result.first_unused() == theirs.next_out }
 
+  // **Its receipt has been taken too,** unless a change failed.
+  claim if succeeds and saved_state.Database.change never failed {
+    result.receipt >= theirs.next_in
+  }
+
   session = @ticket.session(database.state())
   login.compare(session, theirs)
-  if theirs.next_out == session.first_unused() { return session }  // There's nothing new to save.
-  database.change(rules.no_caller(), (state, _) => login.announce(edit state, @ticket, theirs))
+  has_new_out = theirs.next_out > session.first_unused()
+  if not has_new_out and theirs.next_in <= session.receipt { return session }
+
+  database.change(rules.no_caller(), (state, _) => {
+    login.announce(edit state, @ticket, theirs)
+  }) catch error.Error(failure) {
+    // Only a receipt may be dropped. The next heartbeat or login gives it again.
+    if has_new_out or failure.cause is not :full { fail failure }
+    session
+  }
 }
 
 // Adds the frames that have already arrived behind the first, so that they share a write to disk.
