@@ -1,6 +1,6 @@
 // A disk that fills up as a real one does, so the store still has the room that it set aside.
 import server/scenarios { main_host, wait }
-import ./scenes { log_in, log_in_office, queued, send, with_server }
+import ./scenes { ask, log_in, log_in_office, queued, send, with_server }
 
 with scenarios
 
@@ -34,5 +34,27 @@ test "when the disk is full, the office can still take every order that was acce
       // A wholesaler that keeps reconnecting mustn't use up the room.
       expect log_in("ann", 301, 1) == ["BYE down", "(closed)"]
     }
+  })
+}
+
+test "when the disk is full, receipts are answered, and leave the office its room" {
+  with_server(() => {
+    log_in_office()
+    _ = log_in("ann", 1, 1)
+    for number in 1..=30 {
+      _ = send("ann", ["NEW {number} ORDER roses"])
+      expect ask("SEND ann {number} DECLINE {number} no") == ["SENT {number}"]
+    }
+
+    _ = send("ann", [])
+    fill_disk()
+
+    _ = queued()
+    for number in 1..=30 {
+      expect send("ann", ["HEARTBEAT 31 {number + 1}"]) == ["HEARTBEAT 31 31"]
+      expect ask("ACK {number}") == ["ACKED {number}"]
+    }
+
+    expect ask("OPEN ann 0")[0] == "ORDERS 30"
   })
 }

@@ -16,6 +16,7 @@ import ./orders
 import ./outgoing
 import ./protocol
 import ./state { State, database }
+import ./sweeping
 import ./tokens
 import ./wholesaler
 import ./incoming
@@ -59,6 +60,7 @@ fn main() {
 
   with saved_state.Store = saved_state_disk.open(database) {
     database.upkeep().run(() => {
+      for name in names { sweeping.sweep(name) }  // The last run may have stopped in a sweep.
       _ = tasks.all(
         () => serve(
           "wholesalers",

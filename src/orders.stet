@@ -1,5 +1,5 @@
 // Follows each order from the office's queue to the receipt for its answer.
-import ./messages { Details }
+import ./messages { Details, Number }
 import ./state { State }
 
 const page_size = 256
@@ -15,6 +15,12 @@ pub fn open_if_order(edit state: State, wholesaler: Text, number: Int) {
   if state.received.get((wholesaler, number)) is some(:order(_)) {
     state.open_orders.put((wholesaler, number), ())
   }
+}
+
+// Call this for an order's first answer, and no other.
+pub fn record_answer(edit state: State, wholesaler: Str, order: Number, answer: Number) {
+  state.answers.insert((wholesaler, order), answer)
+  state.open_answers.insert((wholesaler, answer), order)
 }
 
 // Returns the wholesaler's first open orders with numbers above `after`.

@@ -2,6 +2,7 @@
 // wholesaler is connected.
 import ./isolation { only_affects }
 import ./messages { Message, Number }
+import ./orders
 import ./refusals { Refusal }
 import ./state { Session, State }
 
@@ -63,7 +64,10 @@ pub fn post(edit state: State, wholesaler: Str, key: SendKey, message: Message) 
   state.sessions.put(wholesaler, session)
   state.sent.insert((wholesaler, number), message)
   state.sent_keys.insert((wholesaler, key), number)
-  if message.answered_order() is some(order) { state.answers.insert((wholesaler, order), number) }
+  if message.answered_order() is some(order) {
+    orders.record_answer(edit state, wholesaler, order, number)
+  }
+
   number
 }
 

@@ -61,8 +61,11 @@ pub type State {
   pub queue: store.Table<Int, Entry, store.OnDisk> = store.Table(),
   // The number of the office's answer to each order, by wholesaler and the order's number.
   pub answers: store.Table<(Text, Int), Number, store.OnDisk> = store.Table(),
-  // The orders that are open, so that finding them doesn't take a walk through the journal.
+  // The open orders, so that finding them doesn't take a walk through the journal. This and the
+  // next also have any closed ones that are yet to be swept.
   pub open_orders: store.Table<(Text, Int), (), store.OnDisk> = store.Table(),
+  // Those of them that have an answer, by wholesaler and the answer's number.
+  pub open_answers: store.Table<(Text, Int), Number, store.OnDisk> = store.Table(),
   // It has one row. If that were a plain field, each change to it would wake every connection.
   progress: store.Table<Text, Size> = store.Table(),
 }

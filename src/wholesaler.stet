@@ -17,6 +17,7 @@ import ./outbox { Outbox, Page }
 import ./protocol { Request }
 import ./replay
 import ./state { Session, database }
+import ./sweeping
 
 const batch_size = 256  // How many frames are received in one turn.
 
@@ -65,6 +66,7 @@ fn log_in(edit connection: Connection, tokens: config.Tokens) -> Link {
     login.log_in(edit state, name, request.position)
   })
 
+  sweeping.sweep(name)
   var link = Link { ticket, outbox: Outbox(session.next_out) }
   link.send(edit connection, "WELCOME {session.next_out} {session.arrivals.next()}\n")
   link.ask_for_missing(edit connection, session.arrivals, 1, request.position.next_out)
@@ -137,13 +139,16 @@ fn Link.accept_heartbeat(self, theirs: Position) -> Session {
   has_new_out = theirs.next_out > session.first_unused()
   if not has_new_out and theirs.next_in <= session.receipt { return session }
 
-  database.change(rules.no_caller(), (state, _) => {
+  saved = database.change(rules.no_caller(), (state, _) => {
     login.announce(edit state, @ticket, theirs)
   }) catch error.Error(failure) {
     // Only a receipt may be dropped. The next heartbeat or login gives it again.
     if has_new_out or failure.cause is not :full { fail failure }
-    session
+    return session
   }
+
+  sweeping.sweep(@ticket.wholesaler)
+  saved
 }
 
 // Adds the frames that have already arrived behind the first, so that they share a write to disk.

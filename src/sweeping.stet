@@ -1,0 +1,35 @@
+// Takes closed orders out of the tables of open ones, so that they don't slow `OPEN` down. That
+// never changes what the office is told.
+//
+// It isn't part of the change that saves a receipt. One receipt can close more orders than fit in a
+// change, and on a full disk, a change that removes rows takes the room that's kept for the office.
+import server/rules
+import server/store
+import ./messages { Number }
+import ./state { State, database }
+
+const batch_size = 2_500
+
+// If the disk fails, what's left waits for the wholesaler's next receipt or the next start.
+pub fn sweep(wholesaler: Text) {
+  {
+    while store.read_state(database.state(), state => not closed(state, wholesaler, 1).is_empty()) {
+      database.change(rules.no_caller(), (state, _) => sweep_batch(edit state, wholesaler))
+    }
+  } catch failure {
+    Log.line("can't sweep closed orders: {failure}")
+  }
+}
+
+fn sweep_batch(edit state: State, wholesaler: Text) {
+  for (key, order) in closed(state, wholesaler, batch_size) {
+    state.open_answers.remove(key)
+    state.open_orders.remove((wholesaler, order))
+  }
+}
+
+// The first rows of `open_answers` that the wholesaler has received.
+fn closed(state: State, wholesaler: Text, limit: Size) -> List<((Text, Int), Number)> {
+  receipt = state.session(wholesaler).receipt
+  state.open_answers.all().under(wholesaler).before((wholesaler, receipt)).limit(limit).to_list()
+}
