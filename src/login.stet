@@ -10,7 +10,7 @@ pub data Position { next_out: NextNumber, next_in: NextNumber }
 
 // Stands for one login. It's only good until the wholesaler's next, since the server may not have
 // noticed that the earlier connection dropped.
-pub type Ticket { pub readonly wholesaler: Text, login: Int }
+pub type Ticket { pub readonly wholesaler: Text, pub readonly login: Int }
 
 pub spec fn Ticket.is_current(self, state: State) -> Bool {
   state.session(@wholesaler).logins == @login

@@ -14,8 +14,10 @@ import ./office
 import ./office_queue
 import ./orders
 import ./outgoing
+import ./presence { Presence, Roster }
 import ./protocol
 import ./state { State, database }
+import ./summary
 import ./sweeping
 import ./tokens
 import ./wholesaler
@@ -24,11 +26,12 @@ import ./incoming
 // **Nothing but an acknowledgment takes an item from the queue.**
 claim never uses State.set_acknowledged except [office_queue.acknowledge]
 
-// **Only the office's connections can fetch, acknowledge, post or list orders.**
+// **Only the office's connections can fetch, acknowledge, post, or list orders or sessions.**
 claim never uses office_queue.fetch except [office.talk]
 claim never uses office_queue.acknowledge except [office.talk]
 claim never uses outgoing.post except [office.talk]
 claim never uses orders.list_open except [office.talk]
+claim never uses summary.summarize except [office.talk]
 
 // **Messages only come in where the connection's login is checked.**
 claim never uses incoming.receive except [wholesaler.Link.receive]
@@ -53,12 +56,12 @@ fn main() {
     fail config.exit_error(2, "a wholesaler has the office's token")
   }
 
-  names = wholesaler_tokens.names()
+  names = wholesaler_tokens.names().sorted()  // `SESSIONS` lists them in this order.
   if not names.all(protocol.is_word) {
     fail config.exit_error(2, "a wholesaler's name has to be one word")
   }
 
-  with saved_state.Store = saved_state_disk.open(database) {
+  with saved_state.Store = saved_state_disk.open(database), Presence = Roster() {
     database.upkeep().run(() => {
       for name in names { sweeping.sweep(name) }  // The last run may have stopped in a sweep.
       _ = tasks.all(

@@ -29,7 +29,7 @@ test "a token only works at its own port" {
 
 test "the office's commands need the office's login" {
   with_server(() => {
-    command = each("FETCH 0", "ACK 0", "SEND bo a ORDER buckets", "OPEN ann 0")
+    command = each("FETCH 0", "ACK 0", "SEND bo a ORDER buckets", "OPEN ann 0", "SESSIONS")
     _ = log_in("ann", 1, 1)
     connect_to("eve", 7001)
     for name in ["ann", "eve"] {

@@ -8,9 +8,11 @@ import ./endings { Ending }
 import ./office_queue
 import ./orders
 import ./outgoing { SendKey }
+import ./presence { Presence }
 import ./protocol { Command }
 import ./refusals { Refusal }
 import ./state { database }
+import ./summary
 
 pub fn talk(edit connection: Connection, tokens: config.Tokens, wholesalers: [Text]) {
   // **Nothing is fetched, acknowledged, posted or listed until the token has been accepted.**
@@ -18,6 +20,7 @@ pub fn talk(edit connection: Connection, tokens: config.Tokens, wholesalers: [Te
   claim before office_queue.acknowledge(_, _, _) { connections.authenticate returned _ }
   claim before outgoing.post(_, _, _, _) { connections.authenticate returned _ }
   claim before orders.list_open(_, _, _) { connections.authenticate returned _ }
+  claim before summary.summarize(_, _) { connections.authenticate returned _ }
 
   // **The office can't acknowledge past an item that was fetched on this connection.**
   claim before office_queue.acknowledge(_, _, shown) { shown == 0 or was_fetched_last(shown) }
@@ -90,6 +93,14 @@ fn run(
       if not wholesalers.has(wholesaler) { fail Refusal.unknown_wholesaler }
       open = store.read_state(database.state(), state => orders.list_open(state, wholesaler, after))
       "ORDERS {open.size}\n{open.map(order => order.line()).join("")}"
+    }
+    :sessions => {
+      summaries = store.read_state(database.state(), state => {
+        wholesalers.map(name => summary.summarize(state, name))
+      })
+
+      lines = summaries.map(it => it.line(Presence.is_online(it.wholesaler)))
+      "SESSIONS {lines.size}\n{lines.join("")}"
     }
     :logout => fail Ending.logout
   }

@@ -41,6 +41,7 @@ pub type Command =
   | fetch(wait: WaitSeconds)
   | acknowledge(id: Size)
   | open(wholesaler: Text, after: Cursor)
+  | sessions
   | logout
 
 // Returns the token.
@@ -57,6 +58,7 @@ pub fn parse_command(line: [u8]) -> Command? {
     ["FETCH", wait] => :fetch(try WaitSeconds.of(try wait.parse_digits(10)))
     ["ACK", id] => :acknowledge(try Size.of(try id.parse_digits(10)))
     ["OPEN", wholesaler, after] => :open(wholesaler, try Cursor.of(try after.parse_digits(10)))
+    ["SESSIONS"] => :sessions
     ["LOGOUT"] => :logout
     else => none
   }

@@ -14,6 +14,7 @@ import ./incoming
 import ./login { Position, Ticket }
 import ./messages { Frame, NextNumber }
 import ./outbox { Outbox, Page }
+import ./presence { Online }
 import ./protocol { Request }
 import ./replay
 import ./state { Session, database }
@@ -29,8 +30,9 @@ const takeover_check_interval = 100ms
 
 // What the server knows about one connection. None of it has to be saved, since the next login
 // compares numbers again.
-type Link {
+unique type Link {
   ticket: Ticket,
+  online: Online,
   outbox: Outbox,
   // Every lower number that the server is missing has been asked for.
   next_unasked: NextNumber = 1,
@@ -66,8 +68,8 @@ fn log_in(edit connection: Connection, tokens: config.Tokens) -> Link {
     login.log_in(edit state, name, request.position)
   })
 
+  var link = Link { ticket, online: Online(ticket), outbox: Outbox(session.next_out) }
   sweeping.sweep(name)
-  var link = Link { ticket, outbox: Outbox(session.next_out) }
   link.send(edit connection, "WELCOME {session.next_out} {session.arrivals.next()}\n")
   link.ask_for_missing(edit connection, session.arrivals, 1, request.position.next_out)
   link
