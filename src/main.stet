@@ -20,6 +20,7 @@ import ./state { State, database }
 import ./summary
 import ./sweeping
 import ./tokens
+import ./upgrade
 import ./wholesaler
 import ./incoming
 
@@ -63,6 +64,7 @@ fn main() {
 
   with saved_state.Store = saved_state_disk.open(database), Presence = Roster() {
     database.upkeep().run(() => {
+      upgrade.follow_orders()
       for name in names { sweeping.sweep(name) }  // The last run may have stopped in a sweep.
       _ = tasks.all(
         () => serve(

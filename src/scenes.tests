@@ -4,7 +4,7 @@ import server/scenarios { connect_to, write_bytes }
 import ./main
 
 // The wholesalers are ann and bo. The disk starts with the given files.
-pub fn with_server(files: [(Str, [u8])] = [], scene: fn()) {
+pub fn with_server(files: [(Str, [u8])] = [], autostart: Bool = true, scene: fn()) {
   settings = [
     "--listen",
     "127.0.0.1:8090",
@@ -13,7 +13,7 @@ pub fn with_server(files: [(Str, [u8])] = [], scene: fn()) {
     "WHOLESALERS=ann:{token("ann")},bo:{token("bo")}",
     "OFFICE_TOKEN={token("office")}",
   ]
-  scenarios.run(main.main, settings: settings, files: files, scene)
+  scenarios.run(main.main, autostart, settings: settings, files: files, scene)
 }
 
 pub fn token(name: Str) -> Text { "{name}-0123456789abcdef" }

@@ -68,6 +68,8 @@ pub type State {
   pub open_answers: store.Table<(Text, Int), Number, store.OnDisk> = store.Table(),
   // It has one row. If that were a plain field, each change to it would wake every connection.
   progress: store.Table<Text, Size> = store.Table(),
+  // Whether the three tables of orders and answers cover the whole journal. An older build's don't.
+  pub follows_orders: Bool = false,
 }
 
 pub State is store.Tables

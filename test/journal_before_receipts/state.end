@@ -1,0 +1,2 @@
+
+2905436949 5001 21 2 3764
