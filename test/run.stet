@@ -64,7 +64,11 @@ fn Client.take_items(edit self, count: Int) -> List<Text> {
   items
 }
 
-fn start_server(port: Int, limits: List<exec.ResourceLimit> = []) -> exec.Child {
+fn start_server(
+  port: Int,
+  limits: List<exec.ResourceLimit> = [],
+  folder: Str = "data",
+) -> exec.Child {
   program = Env.get("PROGRAM") else panic("PROGRAM isn't set")
   command =
     exec.any_program(program, ["--listen", "127.0.0.1:{port}", "--office", "127.0.0.1:{port + 1}"])
@@ -75,6 +79,7 @@ fn start_server(port: Int, limits: List<exec.ResourceLimit> = []) -> exec.Child 
       value: names.map(name => "{name}:{token(name)}").join(","),
     },
     exec.Variable { name: "OFFICE_TOKEN", value: token("office") },
+    exec.Variable { name: "DATA", value: folder },
   ]
   start = exec.Start { output: :pipe, error: :inherit, env: variables, limits }
   :started(server) = exec.start(command, start) else panic("the server didn't start")
@@ -172,6 +177,68 @@ fn fill_every_slot(port: Int) {
   _ = connect(port, "{token(refused)} 51 1", "WELCOME 1 51")
 }
 
+// Returns Ann's line in `SESSIONS`, which comes first.
+fn Client.anns_summary(edit self) -> Text {
+  @send(["SESSIONS"])
+  @expect_line("SESSIONS {rush_size + 1}")
+  summary = @read_line()
+  for _ in 0..rush_size { _ = @read_line() }
+  summary
+}
+
+// Times `OPEN` and `SESSIONS` when just Ann's first order is open. The quickest of many tries isn't
+// thrown off by a busy machine.
+fn Client.time_reports(edit self) -> Duration {
+  var quickest = forever
+  for _ in 0..50 {
+    began = Clock.monotonic()
+    @send(["OPEN ann 0"])
+    @expect_line("ORDERS 1")
+    @expect_line("1 unanswered ORDER roses")
+    if @anns_summary() != "ann online 1 0 0 0" { panic("Ann should have one open order") }
+    quickest = min(quickest, Clock.monotonic() - began)
+  }
+
+  quickest
+}
+
+// Fifty desks share the work, so that they share their writes to disk.
+fn confirm_orders(port: Int, first: Int, count: Int) {
+  _ = tasks.map_index(50, desk => {
+    var office = connect(port + 1, token("office"), "WELCOME")
+    for order in first + desk..first + count by 50 {
+      office.send(["SEND ann {order} CONFIRM {order} yes"])
+      if not office.read_line().starts_with("SENT ") { panic("order {order} wasn't confirmed") }
+    }
+  })
+}
+
+// On an empty journal, one heartbeat closes 50,000 orders, and leaves the first open.
+fn pile_up_closed_orders(port: Int) {
+  var office = connect(port + 1, token("office"), "WELCOME")
+  var ann = connect(port, "{token("ann")} 1 1", "WELCOME 1 1")
+  ann.send(["NEW 1 ORDER roses", "HEARTBEAT 2 1"])
+  ann.expect_line("HEARTBEAT 1 2")
+  alone = office.time_reports()
+
+  ann.send(List.filled_by(50_000, i => "NEW {i + 2} ORDER roses") + ["HEARTBEAT 50002 1"])
+  ann.expect_line("HEARTBEAT 1 50002")
+  for first in 2..=50_001 by 5_000 {
+    confirm_orders(port, first, 5_000)
+    for _ in 0..5_000 { _ = ann.read_line() }
+    ann.send(["HEARTBEAT 50002 1"])  // Or she'd be dropped as silent on a slow disk.
+    ann.expect_line("HEARTBEAT {first + 4_999} 50002")
+  }
+
+  if office.anns_summary() != "ann online 1 50000 0 0" { panic("an answer isn't counted") }
+  ann.send(["HEARTBEAT 50002 50001"])
+  ann.expect_line("HEARTBEAT 50001 50002")
+
+  piled_up = office.time_reports()
+  Log.line("OPEN and SESSIONS: {alone} alone, and {piled_up} with the closed orders")
+  if piled_up > alone * 10 { panic("closed orders slow the office down") }
+}
+
 fn stop_server(server: exec.Child) {
   if exec.stop(server, :term, 10s) is not :exited(0) { panic("the server didn't stop cleanly") }
 }
@@ -197,4 +264,8 @@ fn main() {
   timed("abandoned resends", () => abandon_resends(port))
   timed("full house", () => fill_every_slot(port))
   stop_server(third)
+
+  fourth = start_server(port, folder: "closed")
+  timed("closed orders", () => pile_up_closed_orders(port))
+  stop_server(fourth)
 }
