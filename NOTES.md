@@ -26,7 +26,7 @@ There are none.
 - The lines before one that ends a connection still count, and those after it don't.
 - The server finishes its resends, in the order that they were asked for, before it sends anything new.
 - A login that's refused leaves the wholesaler's open connection alone.
-- A heartbeat with nothing new in either number needs no write. When the disk is full, one that announces a new `out` gets `BYE down`, and any other is answered, though its receipt may be dropped. If a receipt can't be saved for any other reason, its heartbeat gets `BYE down`.
+- A heartbeat with nothing new in either number needs no write. When the disk is full, one that announces a new `out` gets `BYE down`, and any other is answered, though its receipt may be dropped. If a receipt can't be saved for any other reason, its heartbeat gets `BYE down`. A limit on the size of the journal's file counts as a full disk.
 - A receipt counts whole or not at all, however many answers it covers.
 - A session that was journaled before announcements were saved has announced nothing, and keeps whatever numbers have arrived.
 - In a journal from before receipts, an order's first confirmation is its answer, and nothing is received until its wholesaler next logs in. Any later confirmations are still resent.

@@ -102,6 +102,19 @@ test "on a full disk, a heartbeat with no new `out` is answered, and a later one
   })
 }
 
+test "a journal that has reached the limit on a file's size counts as a full disk" {
+  with_server(() => {
+    answer_two_orders()
+
+    // This disk can't cut a file back to a size over its limit, so that's just past the last write.
+    log = scenarios.read_file_bytes("data/state.1") else panic("the journal has moved")
+    written = log.find_last_where(byte => byte != 0) else panic("the journal is empty")
+    main_host().edit_disk(disk => { disk.max_file_size = written + 10 })
+    expect send("ann", ["HEARTBEAT 3 3"]) == ["HEARTBEAT 3 3"]
+    expect open() == ["1", "2"]
+  })
+}
+
 test "no other receipt that can't be saved is answered" {
   with_server(() => {
     answer_two_orders()

@@ -145,13 +145,16 @@ fn Link.accept_heartbeat(self, theirs: Position) -> Session {
     login.announce(edit state, @ticket, theirs)
   }) catch error.Error(failure) {
     // Only a receipt may be dropped. The next heartbeat or login gives it again.
-    if has_new_out or failure.cause is not :full { fail failure }
+    if has_new_out or not is_out_of_room(failure) { fail failure }
     return session
   }
 
   sweeping.sweep(@ticket.wholesaler)
   saved
 }
+
+// To the journal, a limit on the size of its file is as good as a full disk.
+fn is_out_of_room(failure: error.Error) -> Bool { failure.cause is :full | :too_large }
 
 // Adds the frames that have already arrived behind the first, so that they share a write to disk.
 fn read_batch(edit connection: Connection, first: Frame) -> List<Frame> {
