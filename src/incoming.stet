@@ -28,6 +28,7 @@ pub fn receive_all(edit state: State, wholesaler: Text, frames: [Frame]) -> Endi
 
   claim if (old state).has_sound_queue() { state.has_sound_queue() }
   claim if (old state).has_sound_buffers() { state.has_sound_buffers() }
+  claim if (old state).has_sound_orders() { state.has_sound_orders() }
 
   for at, frame in frames {
     invariant takes_just(old state, state, wholesaler, frames[..at])
@@ -95,6 +96,7 @@ pub fn receive(edit state: State, wholesaler: Text, frame: Frame) {
 
   claim if (old state).has_sound_queue() { state.has_sound_queue() }
   claim if (old state).has_sound_buffers() { state.has_sound_buffers() }
+  claim if (old state).has_sound_orders() { state.has_sound_orders() }
   claim only_affects(old state, state, wholesaler)
 
   var session = state.session(wholesaler)
@@ -152,6 +154,17 @@ fn enqueue(edit state: State, wholesaler: Text, start: NextNumber, stop: NextNum
   claim queues_in_order(old state, state, wholesaler, start, stop)
   claim result == count_between(state.received, wholesaler, start, stop)
 
+  // **The orders among them are opened,** and nothing else is.
+  claim every name: Text {
+    every number: Int {
+      (state.open_orders.row((name, number)) is not none)
+        == ((old state).open_orders.row((name, number)) is not none
+          or (name == wholesaler
+            and start <= number < stop
+            and state.received.row((name, number)) is some(:order(_))))
+    }
+  }
+
   due = rising(journaled_numbers(state.received, wholesaler, start, stop))
   proof counts_list(state.received, wholesaler, start, stop, due)
   last_id = state.queue.size()
@@ -172,8 +185,9 @@ fn enqueue(edit state: State, wholesaler: Text, start: NextNumber, stop: NextNum
     }
 
     state.queue.insert(last_id + at + 1, Entry { wholesaler, number })
-    orders.open_if_order(edit state, wholesaler, number)
   }
+
+  orders.open_queued(edit state, wholesaler, due)
 
   due.size
 }

@@ -23,6 +23,18 @@ pub fn post(edit state: State, wholesaler: Str, key: SendKey, message: Message) 
     succeeds == (next_out <= messages.max_number and may_be_sent(old state, wholesaler, message))
   }
 
+  // **No order gets a second answer,** as the journal of sent messages has it.
+  claim if (old state).has_sound_orders() and keyed is none and succeeds {
+    every order: Int {
+      every earlier: Int {
+        not (state.has_answer(wholesaler, order, result)
+          and (old state).has_answer(wholesaler, order, earlier))
+      }
+    }
+  }
+
+  claim if (old state).has_sound_orders() { state.has_sound_orders() }
+
   // **A second answer is told the number of the first.**
   claim if fails :already_answered(first) {
     keyed is none

@@ -167,6 +167,9 @@ pub State is saved_state.Stored {
       proved require if before.has_all_sent() { after.has_all_sent() }
       proved require if before.has_sound_queue() { after.has_sound_queue() }
       proved require if before.has_sound_buffers() { after.has_sound_buffers() }
+      proved require if before.has_sound_queue() and before.has_sound_orders() {
+        after.has_sound_orders()
+      }
     }
   }
 }
@@ -247,6 +250,70 @@ pub spec fn State.has_sound_buffer(self, wholesaler: Text) -> Bool {
     }
 }
 
+// Whether this is one of the wholesaler's orders, and its turn to be queued has come.
+pub spec fn State.has_order(self, wholesaler: Text, number: Int) -> Bool {
+  number < @next_in(wholesaler) and @received.row((wholesaler, number)) is some(:order(_))
+}
+
+// Whether the office's message with this number confirms or declines the order.
+pub spec fn State.has_answer(self, wholesaler: Text, order: Int, number: Int) -> Bool {
+  @sent.row((wholesaler, number)) is some(:confirmation(named, _) | :decline(named, _))
+    and named == order
+}
+
+// An order is open until its wholesaler has received an answer to it. This only reads the journals
+// and the session, and not the tables that are kept to find such orders quickly.
+pub spec fn State.is_open(self, wholesaler: Text, order: Int) -> Bool {
+  @has_order(wholesaler, order) and every number: Int {
+    if @has_answer(wholesaler, order, number) { number >= @session(wholesaler).receipt }
+  }
+}
+
+// **The tables of orders and answers agree with the journals.**
+pub spec fn State.has_sound_orders(self) -> Bool { @has_sound_answers() and @has_sound_lists() }
+
+// `answers` has the first answer to each order, and nothing else.
+pub spec fn State.has_sound_answers(self) -> Bool {
+  every wholesaler: Text {
+    every order: Int {
+      recorded = @answers.row((wholesaler, order))
+      is_real = if recorded is some(first) {
+        @has_order(wholesaler, order) and @has_answer(wholesaler, order, first)
+      }
+
+      is_real and every number: Int {
+        if @has_answer(wholesaler, order, number) { recorded is some(first) and first <= number }
+      }
+    }
+  }
+}
+
+// An order only leaves `open_orders` along with its answer, once that has been received.
+pub spec fn State.has_sound_lists(self) -> Bool {
+  orders_are_listed = every wholesaler: Text {
+    every order: Int {
+      is_listed = @open_orders.row((wholesaler, order)) is not none
+      if @answers.row((wholesaler, order)) is some(answer) {
+        is_listed == (@open_answers.row((wholesaler, answer)) is not none)
+          and (is_listed or answer < @session(wholesaler).receipt)
+      } else {
+        is_listed == @has_order(wholesaler, order)
+      }
+    }
+  }
+
+  answers_are_real = every wholesaler: Text {
+    every number: Int {
+      if @open_answers.row((wholesaler, number)) is some(order) {
+        @answers.row((wholesaler, order)) is some(answer) and answer == number
+      }
+    }
+  }
+
+  orders_are_listed and answers_are_real
+}
+
 pub proof fn new_state_is_sound() {
   claim State().has_all_sent() and State().has_sound_queue() and State().has_sound_buffers()
+  claim State().has_sound_orders()
 }

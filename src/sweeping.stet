@@ -22,7 +22,11 @@ pub fn sweep(wholesaler: Text) {
 }
 
 fn sweep_batch(edit state: State, wholesaler: Text) {
+  claim if (old state).has_sound_orders() { state.has_sound_orders() }
+
   for (key, order) in closed(state, wholesaler, batch_size) {
+    invariant if (old state).has_sound_orders() { state.has_sound_orders() }
+
     state.open_answers.remove(key)
     state.open_orders.remove((wholesaler, order))
   }
@@ -30,6 +34,12 @@ fn sweep_batch(edit state: State, wholesaler: Text) {
 
 // The first rows of `open_answers` that the wholesaler has received.
 fn closed(state: State, wholesaler: Text, limit: Size) -> List<((Text, Int), Number)> {
+  claim every (key, order) in result {
+    key.0 == wholesaler
+      and key.1 < state.session(wholesaler).receipt
+      and state.open_answers.row(key) == some(order)
+  }
+
   receipt = state.session(wholesaler).receipt
   state.open_answers.all().under(wholesaler).before((wholesaler, receipt)).limit(limit).to_list()
 }

@@ -12,7 +12,7 @@ pub fn follow_orders() {
   if database.state().follows_orders { return }
 
   last_id = store.read_state(database.state(), state => state.queue.size())
-  in_batches(last_id, (state, id) => open_queued(edit state, id))
+  in_batches(last_id, (state, id) => open_entry(edit state, id))
   for (wholesaler, session) in database.state().sessions.all().to_list() {
     in_batches(session.next_out - 1, (state, number) => record_sent(edit state, wholesaler, number))
   }
@@ -30,10 +30,10 @@ fn in_batches(last: Int, step: fn(edit State, Number)) {
 }
 
 // An order whose answer has been recorded was opened before that.
-fn open_queued(edit state: State, id: Int) {
+fn open_entry(edit state: State, id: Int) {
   entry = state.queue.get(id) else panic("the queue's ids are unbroken")
   if not state.answers.has((entry.wholesaler, entry.number)) {
-    orders.open_if_order(edit state, entry.wholesaler, entry.number)
+    orders.open_queued(edit state, entry.wholesaler, [entry.number])
   }
 }
 
