@@ -26,6 +26,7 @@ pub fn receive_all(edit state: State, wholesaler: Text, frames: [Frame]) -> Endi
   // **A wholesaler's frames leave every other session alone.**
   claim only_affects(old state, state, wholesaler)
 
+  claim only_adds(old state, state, wholesaler)
   claim if (old state).has_sound_queue() { state.has_sound_queue() }
   claim if (old state).has_sound_buffers() { state.has_sound_buffers() }
   claim if (old state).has_sound_orders() { state.has_sound_orders() }
@@ -98,6 +99,7 @@ pub fn receive(edit state: State, wholesaler: Text, frame: Frame) {
   claim if (old state).has_sound_buffers() { state.has_sound_buffers() }
   claim if (old state).has_sound_orders() { state.has_sound_orders() }
   claim only_affects(old state, state, wholesaler)
+  claim only_adds(old state, state, wholesaler)
 
   var session = state.session(wholesaler)
   if frame is :message(mark, number, message) and session.arrivals.has(number) {
@@ -274,6 +276,25 @@ spec fn takes_just(before: State, after: State, wholesaler: Text, frames: [Frame
     and none_jumps
     and none_is_announced
     and none_is_a_receipt
+}
+
+// Whether what was received or queued is still there, and the office's side of the session is as it
+// was.
+spec fn only_adds(before: State, after: State, wholesaler: Text) -> Bool {
+  received_is_kept = every key: (Text, Int) {
+    before.received.row(key) is none or identical(after.received.row(key), before.received.row(key))
+  }
+
+  queue_is_kept = every id: Int {
+    before.queue.row(id) is none or identical(after.queue.row(id), before.queue.row(id))
+  }
+
+  received_is_kept
+    and queue_is_kept
+    and identical(after.sent, before.sent)
+    and identical(after.sent_keys, before.sent_keys)
+    and identical(after.answers, before.answers)
+    and after.session(wholesaler).next_out == before.session(wholesaler).next_out
 }
 
 spec fn carries(frame: Frame, number: Int, row: Message?) -> Bool {
