@@ -14,9 +14,7 @@ pub fn OpenOrder.line(self) -> Text { "{@number} {@standing.name} ORDER {@detail
 pub fn open_queued(edit state: State, wholesaler: Text, numbers: [Int]) {
   claim opens_just(old state, state, wholesaler, numbers)
 
-  for at, number in numbers {
-    invariant opens_just(old state, state, wholesaler, numbers[..at])
-
+  for number in numbers {
     if state.received.get((wholesaler, number)) is some(:order(_)) {
       state.open_orders.put((wholesaler, number), ())
     }
