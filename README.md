@@ -1,6 +1,6 @@
 # Flower order sessions
 
-A TCP server that keeps a numbered, two-way trading session with each of a flower exporter's wholesalers. It journals both directions. After a dropped connection or a restart, each side asks for the numbers that it missed: orders and confirmations are repeated, and expired offers are replaced by gaps. What wholesalers send goes to the office's queue, once each and in session order, and stays there until the office acknowledges it.
+A TCP server that keeps a numbered, two-way trading session with each of a flower exporter's wholesalers. It journals both directions. After a dropped connection or a restart, each side asks for the numbers that it missed: orders, confirmations and declines are repeated, and expired offers are replaced by gaps. What wholesalers send goes to the office's queue, once each and in session order, and stays there until the office acknowledges it. The server also follows each order until the office has answered it, and its wholesaler has that answer.
 
 ## Running it
 
@@ -12,6 +12,8 @@ A TCP server that keeps a numbered, two-way trading session with each of a flowe
 WHOLESALERS has a `name:token` pair for each wholesaler. Make real tokens from 16 random bytes. Every token, the office's too, has to be 16 to 1,024 bytes with no space, or the server exits with code 2 before it listens or touches its data. The journal is kept in the folder that DATA names, or else in `data`. After the first start, set DATA_THERE=1, so that the server won't begin an empty journal if that folder is missing. The server doesn't encrypt, so on a network that you don't trust, put it behind a TLS tunnel.
 
 A wholesaler has one session for good. Its numbers never start again, and its journal is never trimmed. There's no disk quota, so one wholesaler can fill the disk, after which logins, messages and `SEND`s get `BYE down`. The remedy for a runaway wholesaler is to remove its token from WHOLESALERS and restart. What it has already sent stays in the journal and the queue.
+
+The first start on a journal from before receipts reads it through before it listens, which takes about 10 seconds for each million messages and needs room on the disk. If that's cut short, the next start finishes it. An order's first confirmation is its answer, and none is received until its wholesaler next logs in. Take a backup first, since an older build refuses a journal that this one has opened.
 
 ## An example
 Ann's connection dropped. Her first order was lost, and meanwhile the office (port 7001) has sent her two messages. `>` marks what a client sends.
@@ -47,6 +49,33 @@ The office takes her orders, and confirms one.
     > SEND ann k3 CONFIRM 1 on the 07:15 truck
     SENT 3
 
+It has no lilies, so it declines the other. Both orders stay open, since Ann may not have the answers, and neither can be answered again.
+
+    > SEND ann k4 DECLINE 2 sold out
+    SENT 4
+    > SEND ann k5 CONFIRM 2 on the next truck
+    REFUSED already-answered 4
+    > OPEN ann 0
+    ORDERS 2
+    1 confirmed ORDER 400 roses
+    2 declined ORDER 60 lilies
+    > SESSIONS
+    SESSIONS 2
+    ann online 0 2 0 0
+    bo offline 0 0 0 0
+
+Ann gets both answers, and her next heartbeat is her receipt for them.
+
+    NEW 3 CONFIRM 1 on the 07:15 truck
+    NEW 4 DECLINE 2 sold out
+    > HEARTBEAT 3 5
+    HEARTBEAT 5 3
+
+That closes her orders, and the trucks can leave.
+
+    > OPEN ann 0
+    ORDERS 0
+
 ## The protocol
 A line is up to 2,048 bytes of UTF-8, with one space between words, and ends with LF or CR LF. The server discards a line that's cut off before its ending, and a client has to as well, since the start of an order can look like a smaller one. A *message* is one of these, and either side may send any of them:
 
@@ -55,6 +84,7 @@ A line is up to 2,048 bytes of UTF-8, with one space between words, and ends wit
 | `OFFER expires details` | Stands until an RFC 3339 time |
 | `ORDER details` | A firm order |
 | `CONFIRM number details` | Confirms the other side's order with that number |
+| `DECLINE number details` | Turns down the other side's order with that number |
 
 The details are 1 to 1,000 bytes of text, which the server passes on as they are. A line is malformed if they have a control character, a line or paragraph separator, one of U+10FE80 to U+10FEFF, or a mark that changes the direction of text. Pasted text can hide such a mark, as in U+200E, so a client should remove them before it numbers a message.
 
@@ -76,6 +106,8 @@ A wholesaler's number is *used* once it has arrived, or once an accepted login o
 
 No single line may move the first unused number up by more than 1,000,000, whether it's a login, a heartbeat, a message or a gap. A smaller slip can't be told from lost messages, so it's accepted, and its numbers stay used.
 
+**Your heartbeats are receipts.** Once a login or a heartbeat is accepted, the office is told that you have every confirmation and decline below its `in`. So only count a message in `in` once you've safely kept it, and send a heartbeat soon after an answer comes. A lower `in` is still accepted later, and takes no receipt back. A receipt is on disk before its line is answered, except that on a full disk a heartbeat with no new `out` is answered anyway, and its receipt may be dropped until the next one. A line that closes very many orders is answered later, by about a second for each 50,000.
+
 Every number below the server's `in` is safely on disk, so a wholesaler can forget those messages. The server holds a message that comes early, and asks for the numbers before it. A wholesaler may write about 8 MB without reading. Beyond that, it has to read as it writes.
 
 ### The office
@@ -86,9 +118,17 @@ Every number below the server's `in` is safely on disk, so a wholesaler can forg
 | `SEND wholesaler key message` | `SENT number`, once it's on disk. Give each of a wholesaler's messages its own key, of up to 64 bytes. After a lost reply, send it again with the same key, and it's only numbered once |
 | `FETCH seconds` | `ITEMS n`, and then the oldest unacknowledged items, up to 256, as `id wholesaler number message`. If there are none, it waits for up to that long, 60 at most |
 | `ACK id` | `ACKED id`. Every item up to that one leaves the queue. Until then an item is shown again, always with the same id |
+| `OPEN wholesaler after` | `ORDERS n`, and then its open orders with numbers above `after`, lowest first and up to 256, as `number state ORDER details`. `after` is 0 to 10^15, and the state is `unanswered`, `confirmed` or `declined` |
+| `SESSIONS` | `SESSIONS n`, and then a line for each name that has a token, in byte order, as `wholesaler connection unanswered unreceived missing held` |
 | `LOGOUT` | `BYE logout` |
 
-A command that gets `REFUSED` has changed nothing. The reasons are `unknown-wholesaler`, `key-reused` (for a different message), `no-such-order` (to confirm), `not-fetched` (on this connection) and `out-of-numbers`.
+The office's confirmation or decline of an order is its *answer*, and is final. A wholesaler's aren't checked, and answer none of its own orders. An order is *open* from when it's queued until its wholesaler gives a receipt for its answer, whether or not the office has acknowledged it. `OPEN` and `SESSIONS` change nothing, don't wait and don't count as a fetch. In `SESSIONS`:
+- `connection` is `online` while the connection of its latest login is open, as far as the server knows, and otherwise `offline`. A dead line can look open until it has been silent for 60 seconds.
+- `unanswered` counts its open orders with no answer, and `unreceived` those with one.
+- `missing` counts its used numbers that haven't arrived, as a message or in a gap.
+- `held` counts its messages that are waiting for a lower number.
+
+A command that gets `REFUSED` has changed nothing. The reasons are `unknown-wholesaler`, `key-reused` (for a different message), `no-such-order` (to confirm or decline), `already-answered n` (by message n, under another key), `not-fetched` (on this connection) and `out-of-numbers`.
 
 ### How a connection ends
 The server sends `BYE` and a reason. The session's numbers are kept, and the wholesaler may log in again at once.
@@ -98,7 +138,7 @@ The server sends `BYE` and a reason. The session's numbers are kept, and the who
 | `too-low n` | A `NEW` had a number that has arrived, or a login or a heartbeat had an `out` below the first unused number, which is n |
 | `too-high n` | The wholesaler spoke of a number that the server hasn't sent. Its next is n |
 | `jumped n` | The line would have moved the first unused number, n, up by more than 1,000,000, and has changed nothing. `too-low` and `too-high` come before this, and `too-far-ahead` after it |
-| `conflict n` | Repeat n differs from the original, or is an order or confirmation that a gap had skipped |
+| `conflict n` | Repeat n differs from the original, or is an order, confirmation or decline that a gap had skipped |
 | `too-far-ahead` | The session has 10,000 early messages or 1,000 holes. Log in again, and fill the holes in order |
 | `replaced` | The wholesaler has logged in on another connection |
 | `silent` | The client sent nothing for 60 seconds, or took 30 over one line. So keep sending heartbeats during a long resend |
@@ -114,23 +154,26 @@ A public address may try 30 wrong tokens of under 16 bytes, and then one every 2
 The proofs cover calls that return, and take the store library's word for how its tables work.
 
 These hold on a new server and after every change, including any kind that's added later. Nothing reads through data that's already on disk to check them.
-- **History.** No change alters or removes a journaled message, a `SEND`'s key or a place in the queue.
+- **History.** No change alters or removes a journaled message, a `SEND`'s key, a place in the queue or the record of an answer.
 - **Used numbers.** A session's first unused number never goes back.
 - **The queue** has each wholesaler's journaled messages once and in order, up to the first number that's missing, and has nothing else. The count of the messages that are held beyond that is right.
 - **The journal** has a message for every number that a session has given out, and for no other.
+- **One answer.** No change journals an answer to an order that has one.
+- **Open orders.** A receipt never goes back, or covers a number that hasn't been given out, so a closed order stays closed. The tables behind `OPEN` and `SESSIONS` have every open order, and each order's first answer. That they're filled in rightly from an older journal is only tested.
 
 These are about the functions that decide, and how connections call them.
-- **Receiving.** Of the messages and gaps that are read together, all count up to the first that's refused, and the rest add nothing. An order or confirmation that's accepted is in the journal as it was sent. A message is refused as too low exactly when its number has arrived and it has no repeat mark. The only other refusals are of a repeat that conflicts, of a jump, and of something early when the session is at a limit. Closing the connection is only tested.
-- **Comparing numbers.** A login's or a heartbeat's numbers pass exactly when the wholesaler is past all of its own that are used, doesn't jump, and claims none that the server hasn't given out. One that's accepted leaves its `out` as the first unused number, so that no lower `out` can pass, and changes no other number. One that's refused changes nothing. A heartbeat isn't answered until it has passed. A connection's messages and announcements are only taken while its login is the latest. That an announcement is on disk before it's answered is only tested.
+- **Receiving.** Of the messages and gaps that are read together, all count up to the first that's refused, and the rest add nothing. An order, confirmation or decline that's accepted is in the journal as it was sent. A message is refused as too low exactly when its number has arrived and it has no repeat mark. The only other refusals are of a repeat that conflicts, of a jump, and of something early when the session is at a limit. Closing the connection is only tested.
+- **Comparing numbers.** A login's or a heartbeat's numbers pass exactly when the wholesaler is past all of its own that are used, doesn't jump, and claims none that the server hasn't given out. One that's accepted leaves its `out` as the first unused number, so that no lower `out` can pass, and raises the session's receipt to its `in` if that's higher. It changes no other number, and one that's refused changes nothing. No message, gap or `SEND` moves a receipt. A heartbeat isn't answered until it has passed. A connection's messages and announcements are only taken while its login is the latest. That an announcement or a receipt is on disk before it's answered is only tested, and so is that only a full disk lets a receipt be dropped.
 - **Jumps.** No login, heartbeat, message or gap moves the first unused number up by more than 1,000,000. Only a line that would do so is refused as a jump.
 - **Missing ranges.** The ranges worked out between two numbers hold exactly those that haven't arrived. When they're asked for is only tested.
-- **Resending.** A connection's pages of repeats join up to just the numbers that it asked for, in that order, and come before anything new. Its new pages join up too, and only have numbers past those that it was sent before. A page's lines account for each of its numbers, once and in order, and have the page's mark. A gap covers only expired offers, and never an order or a confirmation. Each message is the one journaled under its number, and isn't an expired offer. It's only tested that a connection starts from the number in its `WELCOME`, passes on each `RESEND`, goes on until no page is left, and reads the clock for each.
-- **The office's messages.** A `SEND` with a new key takes the session's next number, unless it confirms no queued order or the numbers have run out. One with a used key changes nothing, and gets the earlier number if its message is the same. Refusing an unknown wholesaler is only tested.
+- **Resending.** A connection's pages of repeats join up to just the numbers that it asked for, in that order, and come before anything new. Its new pages join up too, and only have numbers past those that it was sent before. A page's lines account for each of its numbers, once and in order, and have the page's mark. A gap covers only expired offers, and never an order, a confirmation or a decline. Each message is the one journaled under its number, and isn't an expired offer. It's only tested that a connection starts from the number in its `WELCOME`, passes on each `RESEND`, goes on until no page is left, and reads the clock for each.
+- **The office's messages.** A `SEND` with a new key takes the session's next number, unless the numbers have run out, or it answers no queued order or one that has an answer. `already-answered` gives that answer's number. One with a used key changes nothing, and gets the earlier number if its message is the same. Refusing an unknown wholesaler is only tested.
 - **The office's queue.** A fetch finds the oldest unacknowledged items, up to 256, in order and with none left out, each with its own wholesaler's message. Only an acknowledgment removes items, and none past its id, or past what was fetched on that connection. Waiting for items is only tested.
-- **Keeping wholesalers apart.** A wholesaler's connection only logs in, announces, receives and resends under the name that its token was found to have, and none of that changes another's session or journal. A login, each announcement, each message or gap, and each page gets the same answer or refusal, whatever the others have traded. Only a connection that has logged in at the office's port can fetch, acknowledge or `SEND`. Checking a token is only tested, and so is that the lines made from those answers add nothing of another's. How long an answer takes isn't hidden, and nor is a full disk or port.
+- **Listing orders.** `OPEN` finds just the queued orders above its number whose answers haven't been received, lowest first, up to 256 and with none left out. Each has the details that were sent, and the state that its first answer gives it. The counts in `SESSIONS` are only tested, against a model, and so is who's online.
+- **Keeping wholesalers apart.** A wholesaler's connection only logs in, announces, receives and resends under the name that its token was found to have, and none of that changes another's session or journal. A login, each announcement, each message or gap, and each page gets the same answer or refusal, whatever the others have traded. Only a connection that has logged in at the office's port can fetch, acknowledge, `SEND`, or list orders or sessions. Checking a token is only tested, and so is that the lines made from those answers add nothing of another's. How long an answer takes isn't hidden, and nor is a full disk or port.
 
 The store also checks every change as it runs, and saves nothing if a session's numbers or the acknowledgments would go back, or if a message would be queued twice, out of turn or not at all.
 
 A resend or a fetch panics, and ends its connection, if a message is missing from the journal. The rules above say that none is, and it's proved that no page goes past the journal's end, as long as that never moves back. But no single proof rules those panics out.
 
-The rest is only tested: reading lines, including those that are cut, parsing and writing them, takeovers and freeing the connection that they replace, timeouts, refusing a bad token at the start, the limit on wrong tokens, acknowledging on a full disk, and recovery from crashes, power failures and bad disks. test/run.stet tries the built server with a full buffer, large resends in both directions, 200 wholesalers at once, resends that are abandoned, and more connections than it has room for.
+The rest is only tested: reading lines, including those that are cut, parsing and writing them, takeovers and freeing the connection that they replace, timeouts, refusing a bad token at the start, the limit on wrong tokens, acknowledging on a full disk, and recovery from crashes, power failures and bad disks. test/run.stet tries the built server with a full buffer, large resends in both directions, 200 wholesalers at once, resends that are abandoned, more connections than it has room for, and the speed of `OPEN` and `SESSIONS` with 50,000 closed orders.
