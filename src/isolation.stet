@@ -58,7 +58,7 @@ pub fn announcements_agree(edit a: State, edit b: State, ticket: Ticket, theirs:
 }
 
 // **A message or a gap is accepted or refused alike.**
-pub fn receipts_agree(edit a: State, edit b: State, wholesaler: Text, frame: Frame) -> Bool
+pub fn frames_agree(edit a: State, edit b: State, wholesaler: Text, frame: Frame) -> Bool
     fails nothing {
   proved require are_alike_for(a, b, wholesaler)
   claim result and are_alike_for(a, b, wholesaler)
