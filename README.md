@@ -174,6 +174,6 @@ These are about the functions that decide, and how connections call them.
 
 The store also checks every change as it runs, and saves nothing if a session's numbers or the acknowledgments would go back, or if a message would be queued twice, out of turn or not at all.
 
-A resend or a fetch panics, and ends its connection, if a message is missing from the journal. The rules above say that none is, and it's proved that no page goes past the journal's end, as long as that never moves back. But no single proof rules those panics out.
+A resend, a fetch or an `OPEN` panics, and ends its connection, if a message is missing from the journal. The rules above say that none is, and it's proved that no page goes past the journal's end, as long as that never moves back. But no single proof rules those panics out.
 
 The rest is only tested: reading lines, including those that are cut, parsing and writing them, takeovers and freeing the connection that they replace, timeouts, refusing a bad token at the start, the limit on wrong tokens, acknowledging on a full disk, and recovery from crashes, power failures and bad disks. test/run.stet tries the built server with a full buffer, large resends in both directions, 200 wholesalers at once, resends that are abandoned, more connections than it has room for, and the speed of `OPEN` and `SESSIONS` with 50,000 closed orders.
