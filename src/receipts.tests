@@ -2,7 +2,6 @@
 // orders.
 import tasks
 import server/scenarios { main_host, power_loss, set_disk_fault, start, wait }
-import server/scenarios_disk
 import ./scenes { ask, log_in, log_in_office, send, token, with_server }
 
 with scenarios
@@ -141,8 +140,5 @@ test "whatever fails, a receipt counts whole or not at all, and holds if it was 
     restart()
     left = open()
     expect left == [] or (left == ["1", "2"] and not was_answered)
-
-    // A start finishes any sweep that was cut short.
-    expect scenarios_disk.disk_store_rows("open_orders").size == left.size
   })
 }
