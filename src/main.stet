@@ -65,6 +65,7 @@ fn main() {
   with saved_state.Store = saved_state_disk.open(database), Presence = Roster() {
     database.upkeep().run(() => {
       upgrade.follow_orders()
+      upgrade.index_queue()
       for name in names { sweeping.sweep(name) }  // The last run may have stopped in a sweep.
       _ = tasks.all(
         () => serve(

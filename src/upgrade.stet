@@ -1,5 +1,5 @@
-// Finds the orders and answers in a journal that was written before they were followed. It's done
-// in batches before anyone is served, and can start over after a crash.
+// Fills in the tables that an older build's journal lacks. It's done in batches before anyone is
+// served, and can start over after a crash.
 import server/rules
 import server/store
 import ./messages { Number }
@@ -20,6 +20,19 @@ pub fn follow_orders() {
   database.change(rules.no_caller(), (state, _) => state.follows_orders = true)
 }
 
+// Adds the unacknowledged items to `queue_by_name`. They're added in order, so if the last one is
+// there, they all are.
+pub fn index_queue() {
+  acknowledged = database.state().acknowledged()
+  count = store.read_state(database.state(), state => {
+    last_id = state.queue.size()
+    last = state.queue.get(last_id) else return 0
+    if state.queue_by_name.has((last.wholesaler, last_id)) { 0 } else { last_id - acknowledged }
+  })
+
+  in_batches(count, (state, place) => index_entry(edit state, acknowledged + place))
+}
+
 // Takes the step for each number from 1 to `last`, in order.
 fn in_batches(last: Int, step: fn(edit State, Number)) {
   for first in 1..=last by batch_size {
@@ -27,6 +40,11 @@ fn in_batches(last: Int, step: fn(edit State, Number)) {
       for number in first..min(first + batch_size, last + 1) { step(edit state, number) }
     })
   }
+}
+
+fn index_entry(edit state: State, id: Int) {
+  entry = state.queue.get(id) else panic("the queue's ids are unbroken")
+  state.queue_by_name.put((entry.wholesaler, id), entry.number)
 }
 
 // An order whose answer has been recorded was opened before that.
