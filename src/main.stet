@@ -26,6 +26,7 @@ import ./incoming
 
 // **Nothing but an acknowledgment takes an item from the queue.**
 claim never uses State.set_acknowledged except [office_queue.acknowledge]
+claim never uses State.set_acknowledged_for except [office_queue.acknowledge]
 
 // **Only the office's connections can fetch, acknowledge, post, or list orders or sessions.**
 claim never uses office_queue.fetch except [office.talk]

@@ -29,7 +29,8 @@ test "a token only works at its own port" {
 
 test "the office's commands need the office's login" {
   with_server(() => {
-    command = each("FETCH 0", "ACK 0", "SEND bo a ORDER buckets", "OPEN ann 0", "SESSIONS")
+    command =
+      each("FETCH 0", "FETCH 0 ann", "ACK 0", "SEND bo a ORDER buckets", "OPEN ann 0", "SESSIONS")
     _ = log_in("ann", 1, 1)
     connect_to("eve", 7001)
     for name in ["ann", "eve"] {

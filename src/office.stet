@@ -5,7 +5,7 @@ import server/rules
 import server/store
 import ./connections { max_line_size }
 import ./endings { Ending }
-import ./office_queue
+import ./office_queue { Item, Scope, Shown }
 import ./orders
 import ./outgoing { SendKey }
 import ./presence { Presence }
@@ -16,14 +16,14 @@ import ./summary
 
 pub fn talk(edit connection: Connection, tokens: config.Tokens, wholesalers: [Text]) {
   // **Nothing is fetched, acknowledged, posted or listed until the token has been accepted.**
-  claim before office_queue.fetch(_) { connections.authenticate returned _ }
+  claim before office_queue.fetch(_, _) { connections.authenticate returned _ }
   claim before office_queue.acknowledge(_, _, _) { connections.authenticate returned _ }
   claim before outgoing.post(_, _, _, _) { connections.authenticate returned _ }
   claim before orders.list_open(_, _, _) { connections.authenticate returned _ }
   claim before summary.summarize(_, _) { connections.authenticate returned _ }
 
   // **The office can't acknowledge past an item that was fetched on this connection.**
-  claim before office_queue.acknowledge(_, _, shown) { shown == 0 or was_fetched_last(shown) }
+  claim before office_queue.acknowledge(_, _, seen) { was_all_fetched(seen) }
 
   connection.mark_idle()
   token =
@@ -31,11 +31,11 @@ pub fn talk(edit connection: Connection, tokens: config.Tokens, wholesalers: [Te
   _ = connections.authenticate(connection, token, tokens)
   connection.send("WELCOME\n")
 
-  var last_shown = 0  // The id of the last item that this connection has fetched.
+  var shown = Shown {}
   loop {
     connection.mark_idle()  // A shutdown doesn't wait for a connection that is between commands.
     command = protocol.parse_command(connection.read_line(max_line_size)) else fail Ending.malformed
-    reply = run(edit connection, command, wholesalers, edit last_shown) catch Refusal(refusal) {
+    reply = run(edit connection, command, wholesalers, edit shown) catch Refusal(refusal) {
       refusal.line()
     }
 
@@ -43,20 +43,28 @@ pub fn talk(edit connection: Connection, tokens: config.Tokens, wholesalers: [Te
   }
 }
 
-// Whether this is the id of the last item of some fetch so far.
-spec fn was_fetched_last(id: Int) -> Bool {
-  any office_queue.fetch(_) returned items { items.last()?.id == some(id) }
+spec fn was_all_fetched(shown: Shown) -> Bool {
+  (shown.everyone == 0 or was_fetched_last(:everyone, shown.everyone))
+    and every name, id in shown.by_name { was_fetched_last(:only(name), id) }
+}
+
+// Whether this is the id of the last item of some fetch so far with this scope.
+spec fn was_fetched_last(scope: Scope, id: Int) -> Bool {
+  any office_queue.fetch(_, asked) returned items {
+    asked == scope and items.last()?.id == some(id)
+  }
 }
 
 fn run(
   edit connection: Connection,
   command: Command,
   wholesalers: [Text],
-  edit last_shown: Int,
+  edit shown: Shown,
 ) -> Text {
-  // **Just what the office asked for is acknowledged, posted or listed.**
-  claim before office_queue.acknowledge(_, id, shown) {
-    command == :acknowledge(id) and shown == old last_shown
+  // **Just what the office asked for is fetched, acknowledged, posted or listed.**
+  claim before office_queue.fetch(_, scope) { command is :fetch(_, asked) and scope == asked }
+  claim before office_queue.acknowledge(_, id, seen) {
+    command == :acknowledge(id) and identical(seen, old shown)
   }
 
   claim before outgoing.post(_, name, key, message) { command == :send(name, key, message) }
@@ -64,7 +72,10 @@ fn run(
     command is :open(asked, cursor) and name == asked and after == cursor
   }
 
-  claim last_shown == old last_shown or was_fetched_last(last_shown)
+  claim shown.everyone == old shown.everyone or was_fetched_last(:everyone, shown.everyone)
+  claim every name, id in shown.by_name {
+    (old shown).by_name.get(name) == some(id) or was_fetched_last(:only(name), id)
+  }
 
   match command {
     :send(wholesaler, key, message) => {
@@ -75,16 +86,16 @@ fn run(
 
       "SENT {number}\n"
     }
-    :fetch(wait) => {
-      wait_for_items(edit connection, 1s * wait)
-      items = store.read_state(database.state(), state => office_queue.fetch(state))
-      if items.last() is some(last) { last_shown = last.id }
+    :fetch(wait, scope) => {
+      if scope is :only(name) and not wholesalers.has(name) { fail Refusal.unknown_wholesaler }
+      items = wait_for_items(edit connection, scope, 1s * wait)
+      shown.add(scope, items)
       "ITEMS {items.size}\n{items.map(item => item.line()).join("")}"
     }
     :acknowledge(id) => {
       database.change(rules.no_caller(), (state, tx) => {
         tx.allow_when_full()  // Or a full disk would hide every item past the first page.
-        office_queue.acknowledge(edit state, id, last_shown)
+        office_queue.acknowledge(edit state, id, shown)
       })
 
       "ACKED {id}\n"
@@ -107,8 +118,21 @@ fn run(
 }
 
 // The office's next command ends the wait, and so does a shutdown.
-fn wait_for_items(edit connection: Connection, timeout: Duration) {
-  news = database.watch(state => office_queue.has_items(state))
-  connection.mark_idle()
-  _ = connection.wait_for_input_or(news.key, timeout, () => news.is_due())
+fn wait_for_items(edit connection: Connection, scope: Scope, timeout: Duration) -> List<Item> {
+  deadline = Clock.monotonic() + timeout
+  var may_wait = true
+  loop {
+    (items, last_id) = store.read_state(database.state(), state => {
+      (office_queue.fetch(state, scope), state.queue.size())
+    })
+
+    if not items.is_empty() or not may_wait or Clock.monotonic() >= deadline { return items }
+
+    // A watch can fall due with nothing to fetch, and then the wait goes on.
+    news = database.watch(state => office_queue.has_items_after(state, scope, last_id))
+    connection.mark_idle()
+    time_left = deadline - Clock.monotonic()
+    may_wait =
+      connection.wait_for_input_or(news.key, time_left, () => news.is_due()) is :condition_met
+  }
 }

@@ -11,23 +11,58 @@ pub data Item { id: Int, wholesaler: Text, number: Int, message: Message }
 
 pub fn Item.line(self) -> Text { "{@id} {@wholesaler} {@number} {@message.words()}\n" }
 
-// Returns the oldest items that haven't been acknowledged.
-pub fn fetch(state: State) -> List<Item> {
+// Whose items a fetch asks for.
+pub type Scope = everyone | only(wholesaler: Text)
+
+spec fn Scope.has(self, state: State, id: Int) -> Bool {
+  state.queue.row(id) is some(entry) and if self is :only(name) { entry.wholesaler == name }
+}
+
+// ## Fetching
+
+// Returns the scope's oldest items that haven't been acknowledged.
+pub fn fetch(state: State, scope: Scope) -> List<Item> {
   // **Each item has the message that its own wholesaler sent** under that number.
   claim every item in result {
-    state.queue.row(item.id) is some(entry)
-      and entry.wholesaler == item.wholesaler
-      and entry.number == item.number
-      and state.received.row((item.wholesaler, item.number)) == some(item.message)
+    state.received.row((item.wholesaler, item.number)) == some(item.message)
   }
 
-  // **The office is shown all that's waiting,** oldest first, up to a full page.
-  claim if state.has_sound_queue() {
-    result.size == min(waiting_count(state), 256)
-      and every at, item in result { item.id == state.acknowledged() + at + 1 }
+  // **An item has the same id, whichever way it's fetched,** which is its place in the one queue.
+  claim if state.has_sound_index() {
+    every item in result {
+      state.queue.row(item.id) is some(entry)
+        and entry.wholesaler == item.wholesaler
+        and entry.number == item.number
+    }
   }
 
-  oldest_waiting(state).map(((id, entry)) => {
+  // **A fetch for one wholesaler shows no other's items,** and none shows what's been acknowledged.
+  claim if scope is :only(name) {
+    every item in result { item.wholesaler == name }
+  }
+
+  claim every item in result { item.id > state.acknowledged_for(item.wholesaler) }
+
+  // **The office is shown all that it asked for,** oldest first, up to a full page.
+  claim result.size <= 256
+  claim if state.has_sound_index() {
+    every i in 1..result.size { result[i - 1].id < result[i].id }
+  }
+
+  claim if state.has_sound_index() {
+    every id: Int {
+      if state.is_waiting(id) and scope.has(state, id) {
+        result.any(item => item.id == id) or (result.size == 256 and result[255].id < id)
+      }
+    }
+  }
+
+  rows = match scope {
+    :everyone => oldest_waiting(state)
+    :only(wholesaler) => oldest_of(state, wholesaler, Int.max_value())
+  }
+
+  rows.map(((id, entry)) => {
     message = state.received.get((entry.wholesaler, entry.number))
       else panic("every queued message is in the journal")
     Item { id, wholesaler: entry.wholesaler, number: entry.number, message }
@@ -35,79 +70,106 @@ pub fn fetch(state: State) -> List<Item> {
 }
 
 fn oldest_waiting(state: State) -> List<(Int, Entry)> {
-  claim every (id, entry) in result { state.queue.row(id) == some(entry) }
-  claim if state.has_sound_queue() {
-    result.size == min(waiting_count(state), page_size)
-      and every at, row in result { row.0 == state.acknowledged() + at + 1 }
-  }
-
   rows = state.queue.all().after(state.acknowledged()).limit(page_size).to_list()
+  waiting = rows.filter(((id, entry)) => id > state.acknowledged_for(entry.wholesaler))
+  if rows.size < page_size or waiting.size == page_size { return waiting }
 
-  // The walk gives rising ids, and only misses those that come after a full page.
-  spec first = state.acknowledged() + 1
-  spec end = min(state.queue.count_in(:all), Int.max_value()) + 1
-  prove every i in 0..rows.size {
-    every j in 0..i { rows[j].0 < rows[i].0 }
-  }
+  // Walking further could mean passing every item that has been acknowledged by name.
+  merge_oldest(state)
+}
 
-  prove if state.has_sound_queue() {
-    rows.size == min(waiting_count(state), page_size)
-      and every at, row in rows { row.0 == first + at }
-  } by {
-    prove every id: Int {
-      if first <= id < end {
-        state.queue.row(id) is not none
-          and (has_id(rows, id) or (rows.size == page_size and rows[page_size - 1].0 < id))
-      }
-    }
-
-    ids_are_consecutive(rows, first, end)
+fn merge_oldest(state: State) -> List<(Int, Entry)> {
+  var rows = List<(Int, Entry)>()
+  for wholesaler in state.sessions.all().keys() {
+    last_id = if rows.size == page_size { rows[page_size - 1].0 } else { Int.max_value() }
+    own = oldest_of(state, wholesaler, last_id)
+    if own.is_empty() { continue }
+    rows.append(own)
+    rows.sort_by(row => row.0)
+    rows.truncate(page_size)
   }
 
   rows
 }
 
-spec fn waiting_count(state: State) -> Int {
-  max(state.queue.count_in(:all) - state.acknowledged(), 0)
+// A page of one wholesaler's waiting items, with ids up to and including `last_id`.
+fn oldest_of(state: State, wholesaler: Text, last_id: Int) -> List<(Int, Entry)> {
+  rows = state.queue_by_name.all()
+    .after((wholesaler, state.acknowledged_for(wholesaler)))
+    .through((wholesaler, last_id))
+    .limit(page_size)
+    .to_list()
+  rows.map(((key, number)) => (key.1, Entry { wholesaler, number }))
 }
 
-pub fn has_items(state: State) -> Bool {
-  claim if state.has_sound_queue() { result == (waiting_count(state) > 0) }
+// Whether any of the scope's items was queued after the one with this id.
+pub fn has_items_after(state: State, scope: Scope, last_id: Size) -> Bool {
+  claim if state.has_sound_queue() and state.has_sound_index() and last_id >= state.acknowledged() {
+    result == any id: Int { id > last_id and scope.has(state, id) }
+  }
 
-  state.queue.has(state.acknowledged() + 1)
+  match scope {
+    :everyone => state.queue.has(last_id + 1)
+    :only(name) =>
+      not state.queue_by_name.all().under(name).after((name, last_id)).limit(1).keys().is_empty()
+  }
 }
 
-// Acknowledges every item up to `id`. That can't go past the last one that the caller has been
-// shown, or a wrong id would lose orders that nobody had seen.
-pub fn acknowledge(edit state: State, id: Size, last_shown: Int) {
-  claim if id <= last_shown { succeeds and state.acknowledged() >= id }
+// ## Acknowledging
 
-  // **Nothing leaves the queue unseen or unacknowledged.**
-  claim state.acknowledged() <= max((old state).acknowledged(), min(id, last_shown))
+// The highest id that one connection has fetched in each scope. A fetch leaves nothing out, so the
+// connection has seen each of that scope's items up to there that's still waiting.
+pub data Shown { everyone: Int = 0, by_name: Map<Text, Int> = Map() }
 
+pub fn Shown.add(edit self, scope: Scope, items: [Item]) {
+  last = items.last() else return
+  match scope {
+    :everyone => @everyone = max(@everyone, last.id)
+    :only(name) => if last.id > @last_for(name) { @by_name[name] = last.id }
+  }
+}
+
+fn Shown.last_for(self, wholesaler: Text) -> Int { max(@everyone, @by_name.get(wholesaler) else 0) }
+
+spec fn Shown.has(self, state: State, id: Int) -> Bool {
+  state.queue.row(id) is some(entry) and id <= @last_for(entry.wholesaler)
+}
+
+// Acknowledges the items up to `id` that the caller has been shown. Taking any others would lose
+// orders that nobody had seen.
+pub fn acknowledge(edit state: State, id: Size, shown: Shown) {
+  // An id is accepted if its item has been shown, or has already left the queue.
+  claim succeeds
+    == (id <= (old state).acknowledged()
+      or shown.has(state, id)
+      or (state.queue.row(id) is not none and not (old state).is_waiting(id)))
+  claim if fails { identical(state, old state) }
+
+  // **What was shown up to that id leaves the queue, and nothing leaves it unseen.**
+  claim if succeeds {
+    every other: Int {
+      state.is_waiting(other)
+        == ((old state).is_waiting(other) and not (other <= id and shown.has(state, other)))
+    }
+  }
+
+  // Nor is anything acknowledged in advance.
+  claim every name: Text {
+    state.acknowledged_for(name)
+      <= max((old state).acknowledged_for(name), min(id, shown.last_for(name)))
+  }
+
+  claim state.acknowledged() >= (old state).acknowledged()
   claim every wholesaler: Text { are_alike_for(old state, state, wholesaler) }
 
   if id <= state.acknowledged() { return }
-  if id > last_shown { fail Refusal.not_fetched }
-  state.set_acknowledged(id)
-}
+  owner = state.queue.get(id)?.wholesaler else fail Refusal.not_fetched
+  if id > state.acknowledged_for(owner) and id > shown.last_for(owner) { fail Refusal.not_fetched }
 
-spec fn has_id(rows: [(Int, Entry)], id: Int) -> Bool {
-  any row in rows { row.0 == id }
-}
-
-proof fn ids_are_consecutive(rows: [(Int, Entry)], first: Int, end: Int) {
-  require rows.size <= page_size and every row in rows { first <= row.0 < end }
-  require every i in 0..rows.size {
-    every j in 0..i { rows[j].0 < rows[i].0 }
+  for_all = min(id, shown.everyone)
+  if for_all > state.acknowledged() { state.set_acknowledged(for_all) }
+  for name, last_id in shown.by_name {
+    own = min(id, last_id)
+    if own > state.acknowledged_for(name) { state.set_acknowledged_for(name, own) }
   }
-
-  require every id in first..end {
-    has_id(rows, id) or (rows.size == page_size and rows[page_size - 1].0 < id)
-  }
-
-  claim every at, row in rows { row.0 == first + at }
-  claim rows.size == min(max(end - first, 0), page_size)
-
-  prove every row in rows { row.0 == first or has_id(rows, row.0 - 1) }
 }

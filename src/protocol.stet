@@ -3,6 +3,7 @@
 import time
 import ./login { Position }
 import ./messages { Details, Frame, Message, NextNumber, Number, Span }
+import ./office_queue { Scope }
 import ./outgoing { SendKey }
 
 // ## From a wholesaler
@@ -38,7 +39,7 @@ pub type Cursor = Int where 0 <= it <= messages.max_number
 
 pub type Command =
   | send(wholesaler: Text, key: SendKey, message: Message)
-  | fetch(wait: WaitSeconds)
+  | fetch(wait: WaitSeconds, scope: Scope)
   | acknowledge(id: Size)
   | open(wholesaler: Text, after: Cursor)
   | sessions
@@ -55,7 +56,8 @@ pub fn parse_command(line: [u8]) -> Command? {
   match words[..] {
     ["SEND", wholesaler, key, ..] =>
       :send(wholesaler, try SendKey.of(key), try parse_message(words[3..]))
-    ["FETCH", wait] => :fetch(try WaitSeconds.of(try wait.parse_digits(10)))
+    ["FETCH", wait] => :fetch(try parse_wait(wait), :everyone)
+    ["FETCH", wait, name] if not name.is_empty() => :fetch(try parse_wait(wait), :only(name))
     ["ACK", id] => :acknowledge(try Size.of(try id.parse_digits(10)))
     ["OPEN", wholesaler, after] => :open(wholesaler, try Cursor.of(try after.parse_digits(10)))
     ["SESSIONS"] => :sessions
@@ -94,5 +96,6 @@ fn parse_span(first_word: Str, last_word: Str) -> Span? {
 }
 
 fn parse_details(words: [Str]) -> Details? { Details.of(words.join(" ")) }
+fn parse_wait(word: Str) -> WaitSeconds? { WaitSeconds.of(try word.parse_digits(10)) }
 fn parse_number(word: Str) -> Number? { Number.of(try word.parse_digits(10)) }
 fn parse_next(word: Str) -> NextNumber? { NextNumber.of(try word.parse_digits(10)) }

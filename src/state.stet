@@ -71,6 +71,8 @@ pub type State {
   pub open_answers: store.Table<(Text, Int), Number, store.OnDisk> = store.Table(),
   // It has one row. If that were a plain field, each change to it would wake every connection.
   progress: store.Table<Text, Size> = store.Table(),
+  // How far each wholesaler's items have been acknowledged, after fetches that named it.
+  progress_by_name: store.Table<Text, Size> = store.Table(),
   // Whether the three tables of orders and answers cover the whole journal. An older build's don't.
   pub follows_orders: Bool = false,
 }
@@ -86,10 +88,24 @@ pub fn State.session(self, wholesaler: Str) -> Session { @sessions.get(wholesale
 // The lowest number that the server hasn't had from this wholesaler.
 pub fn State.next_in(self, wholesaler: Str) -> NextNumber { @session(wholesaler).arrivals.next() }
 
-// The office has acknowledged the queue's entries up to and including this id.
+// The office has acknowledged every wholesaler's items up to and including this id.
 pub fn State.acknowledged(self) -> Size { @progress.get("acknowledged") else 0 }
 
 pub fn State.set_acknowledged(edit self, id: Size) { @progress.put("acknowledged", id) }
+
+// The office has acknowledged this wholesaler's items up to and including this id.
+pub fn State.acknowledged_for(self, wholesaler: Str) -> Size {
+  max(@acknowledged(), @progress_by_name.get(wholesaler) else 0)
+}
+
+pub fn State.set_acknowledged_for(edit self, wholesaler: Str, id: Size) {
+  @progress_by_name.put(wholesaler, id)
+}
+
+// Whether an item has this id, and hasn't been acknowledged.
+pub spec fn State.is_waiting(self, id: Int) -> Bool {
+  @queue.row(id) is some(entry) and id > @acknowledged_for(entry.wholesaler)
+}
 
 pub State is saved_state.Stored {
   // This runs after every change, and nothing is saved if a rule is broken.
@@ -163,12 +179,17 @@ pub State is saved_state.Stored {
     proved require kept_is_only_answer
 
     is_in_queue = before.acknowledged() <= after.acknowledged() <= after.queue.size()
+      and after.progress_by_name.all_changes(before.progress_by_name, (name, _, _) => {
+        before.acknowledged_for(name) <= after.acknowledged_for(name) <= after.queue.size()
+      })
+
     tx.guard_rule("acknowledgments only move forward, over what's been queued", is_in_queue)
 
     // These never run. Only tests may skip their proof, as package.stet says.
     if not tx.skips_proof {
       proved require if before.has_all_sent() { after.has_all_sent() }
       proved require if before.has_sound_queue() { after.has_sound_queue() }
+      proved require if before.has_sound_index() { after.has_sound_index() }
       proved require if before.has_sound_buffers() { after.has_sound_buffers() }
       proved require if before.has_sound_queue() and before.has_sound_orders() {
         after.has_sound_orders()
@@ -237,6 +258,26 @@ pub spec fn State.has_queued(self, wholesaler: Text, number: Int) -> Bool {
   any id: Int {
     @queue.row(id) is some(entry) and entry.wholesaler == wholesaler and entry.number == number
   }
+}
+
+// **Each waiting item can be found under its own wholesaler's name,** and under no other.
+pub spec fn State.has_sound_index(self) -> Bool {
+  all_are_indexed = every id: Int {
+    if id > @acknowledged() and @queue.row(id) is some(entry) {
+      @queue_by_name.row((entry.wholesaler, id)) is not none
+        and @sessions.row(entry.wholesaler) is not none
+    }
+  }
+
+  all_are_real = every wholesaler: Text {
+    every id: Int {
+      if @queue_by_name.row((wholesaler, id)) is some(number) {
+        @queue.row(id) is some(entry) and entry.wholesaler == wholesaler and entry.number == number
+      }
+    }
+  }
+
+  all_are_indexed and all_are_real
 }
 
 // **A session's count of held messages is right,** and it knows that each message has arrived.
@@ -318,5 +359,5 @@ pub spec fn State.has_sound_lists(self) -> Bool {
 
 pub proof fn new_state_is_sound() {
   claim State().has_all_sent() and State().has_sound_queue() and State().has_sound_buffers()
-  claim State().has_sound_orders()
+  claim State().has_sound_index() and State().has_sound_orders()
 }

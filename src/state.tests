@@ -95,4 +95,6 @@ test "an announcement can't be taken back" {
 test "an acknowledgment can't be taken back, or be made in advance" {
   expect not is_allowed(state => state.set_acknowledged(0))
   expect not is_allowed(state => state.set_acknowledged(2))
+  expect is_allowed(state => state.set_acknowledged_for("ann", 1))
+  expect not is_allowed(state => state.set_acknowledged_for("ann", 2))
 }

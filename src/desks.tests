@@ -1,0 +1,178 @@
+// Desks that each fetch one wholesaler's items.
+import server/scenarios { kill, start, wait }
+import ./scenes { ask, log_in, log_in_office, send, token, with_server }
+
+with scenarios
+
+const roses = "1 ann 1 ORDER 400 roses"
+const lilies = "2 ann 2 ORDER 60 lilies"
+const palms = "3 bo 1 ORDER 5 palms"
+const no_room = "4 ann 3 DECLINE 7 no room"
+
+// Ann, Bo and the office are logged in, and Cy has a token.
+fn with_desks(scene: fn()) {
+  with_server(autostart: false, () => {
+    start(["WHOLESALERS={["ann", "bo", "cy"].map(name => "{name}:{token(name)}").join(",")}"])
+    for name in ["ann", "bo"] { _ = log_in(name, 1, 1) }
+    log_in_office()
+    scene()
+  })
+}
+
+fn queue_four() {
+  _ = send("ann", ["NEW 1 ORDER 400 roses", "NEW 2 ORDER 60 lilies"])
+  _ = send("bo", ["NEW 1 ORDER 5 palms"])
+  _ = send("ann", ["NEW 3 DECLINE 7 no room"])
+}
+
+fn queue_orders(name: Str, first: Int, count: Size) {
+  _ = send(name, List.filled_by(count, i => "NEW {first + i} ORDER roses").map(line => line[..]))
+}
+
+// Ann's items, as long as their ids are their numbers.
+fn anns_page(first: Int, count: Size) -> List<Text> {
+  ["ITEMS {count}"] + List.filled_by(count, i => "{first + i} ann {first + i} ORDER roses")
+}
+
+test "a fetch by name shows just that wholesaler's items, with the queue's ids" {
+  with_desks(() => {
+    queue_four()
+    expect ask("FETCH 0 ann") == ["ITEMS 3", roses, lilies, no_room]
+    expect ask("FETCH 0 bo") == ["ITEMS 1", palms]
+    expect ask("FETCH 0 cy") == ["ITEMS 0"]
+    expect ask("FETCH 0") == ["ITEMS 4", roses, lilies, palms, no_room]
+
+    log_in_office()
+    expect ask("FETCH 0 ann") == ["ITEMS 3", roses, lilies, no_room]
+    expect ask("ACK 2") == ["ACKED 2"]
+    expect ask("FETCH 0 ann") == ["ITEMS 1", no_room]
+
+    kill()
+    start([])
+    log_in_office()
+    expect ask("FETCH 0") == ["ITEMS 2", palms, no_room]
+  })
+}
+
+test "a desk's acknowledgment leaves the items that it wasn't shown, even if it's sent again" {
+  with_desks(() => {
+    queue_four()
+    _ = ask("FETCH 0 ann")
+    for id in [3, 5] { expect ask("ACK {id}") == ["REFUSED not-fetched"] }
+    expect ask("FETCH 0 ann") == ["ITEMS 3", roses, lilies, no_room]
+    expect ask("ACK 4") == ["ACKED 4"]
+
+    kill()
+    start([])
+    log_in_office()
+    expect ask("ACK 4") == ["ACKED 4"]
+    expect ask("ACK 3") == ["REFUSED not-fetched"]
+    expect ask("FETCH 0 ann") == ["ITEMS 0"]
+    for command in ["FETCH 0 bo", "FETCH 0"] { expect ask(command) == ["ITEMS 1", palms] }
+  })
+}
+
+test "an acknowledgment covers every fetch on its connection, up to its id" {
+  with_desks(() => {
+    queue_four()
+    fetches =
+      each(["FETCH 0", "FETCH 0 bo"], ["FETCH 0 bo", "FETCH 0 ann"], ["FETCH 0", "FETCH 0 cy"])
+    _ = send("office", fetches)
+    expect ask("ACK 3") == ["ACKED 3"]
+    expect ask("FETCH 0") == ["ITEMS 1", no_room]
+  })
+}
+
+test "a fetch by name waits for an item of that wholesaler's" {
+  with_desks(() => {
+    expect ask("FETCH 30 bo") == []
+    _ = send("ann", ["NEW 1 ORDER 400 roses"])
+    expect send("office", []) == []
+    _ = send("bo", ["NEW 2 ORDER 9 ferns"])
+    expect send("office", []) == []
+    _ = send("bo", ["REPEAT 1 ORDER 5 palms"])
+    expect send("office", []) == ["ITEMS 2", "2 bo 1 ORDER 5 palms", "3 bo 2 ORDER 9 ferns"]
+
+    began = scenarios.checkpoint().at
+    var reply = ask("FETCH 1 cy")
+    if reply.is_empty() { reply = send("office", []) }
+    expect reply == ["ITEMS 0"] and scenarios.checkpoint().at - began >= 1_000
+  })
+}
+
+test "other desks' work neither shortens nor lengthens a wait, and the next command ends it" {
+  with_desks(() => {
+    log_in_office("desk")
+    began = scenarios.checkpoint().at
+    expect send("desk", ["FETCH 60 cy"]) == []
+    queue_four()
+    _ = send("office", ["FETCH 0 ann", "ACK 2", "FETCH 0", "ACK 4"])
+    wait(58s - Duration.from_ms(scenarios.checkpoint().at - began))
+    expect send("desk", []) == []
+    wait(2s)
+    expect send("desk", []) == ["ITEMS 0"]
+
+    expect send("desk", ["FETCH 60 ann"]) == []
+    expect send("desk", ["ACK 0"]) == ["ITEMS 0", "ACKED 0"]
+  })
+}
+
+test "a fetch with no name waits once the desks have taken everything" {
+  with_desks(() => {
+    queue_four()
+    _ = send("office", ["FETCH 0 ann", "ACK 4", "FETCH 0 bo", "ACK 3"])
+    expect ask("FETCH 30") == []
+    _ = send("bo", ["NEW 2 ORDER 9 ferns"])
+    expect send("office", []) == ["ITEMS 1", "5 bo 2 ORDER 9 ferns"]
+  })
+}
+
+test "a fetch by name has pages of its own, however many of the others' items are waiting" {
+  with_desks(() => {
+    queue_orders("ann", 1, 300)
+    _ = send("bo", ["NEW 1 ORDER 5 palms"])
+    expect ask("FETCH 0 bo") == ["ITEMS 1", "301 bo 1 ORDER 5 palms"]
+
+    log_in_office()
+    expect ask("FETCH 0 ann") == anns_page(1, 256)
+    expect ask("ACK 257") == ["REFUSED not-fetched"]
+    expect ask("ACK 256") == ["ACKED 256"]
+    expect ask("FETCH 0 ann") == anns_page(257, 44)
+  })
+}
+
+test "a later id doesn't acknowledge what lies past another fetch's full page" {
+  with_desks(() => {
+    queue_orders("ann", 1, 300)
+    _ = send("bo", ["NEW 1 ORDER 5 palms"])
+    _ = send("office", [each("FETCH 0", "FETCH 0 ann"), "FETCH 0 bo"])
+    expect ask("ACK 301") == ["ACKED 301"]
+    expect ask("FETCH 0") == anns_page(257, 44)
+  })
+}
+
+test "a fetch with no name fills its page, past the items that a desk has taken" {
+  with_desks(() => {
+    _ = log_in("cy", 1, 1)
+    var left = List<Text>()
+    for turn, name in ["cy", "bo", "ann", "bo", "cy", "ann"] {
+      first = turn / 3 * 100 + 1
+      queue_orders(name, first, 100)
+      if name == "bo" { continue }
+      left += List.filled_by(100, i => "{turn * 100 + i + 1} {name} {first + i} ORDER roses")
+    }
+
+    _ = send("office", ["FETCH 0 bo", "ACK 400"])
+    expect ask("FETCH 0")[1..] == left[..256]
+    expect ask("ACK 456") == ["ACKED 456"]
+    expect ask("FETCH 0")[1..] == left[256..]
+  })
+}
+
+test "a fetch for a name with no token is refused at once, and a malformed one ends the connection" {
+  with_desks(() => {
+    expect ask("FETCH 60 di") == ["REFUSED unknown-wholesaler"]
+    line = each("FETCH 61 ann", "FETCH ann", "FETCH 0 ann bo", "FETCH 0 ann ", "FETCH 0 ")
+    expect ask(line) == ["BYE malformed", "(closed)"]
+  })
+}
