@@ -1,4 +1,5 @@
 // Desks that each fetch one wholesaler's items.
+import tasks
 import server/scenarios { kill, start, wait }
 import ./scenes { ask, log_in, log_in_office, send, token, with_server }
 
@@ -174,5 +175,22 @@ test "a fetch for a name with no token is refused at once, and a malformed one e
     expect ask("FETCH 60 di") == ["REFUSED unknown-wholesaler"]
     line = each("FETCH 61 ann", "FETCH ann", "FETCH 0 ann bo", "FETCH 0 ann ", "FETCH 0 ")
     expect ask(line) == ["BYE malformed", "(closed)"]
+  })
+}
+
+test "desks that acknowledge at once, as more arrives, each take just what they were shown" {
+  with_desks(() => {
+    queue_four()
+    for (desk, command) in [("a", "FETCH 0 ann"), ("b", "FETCH 0 ann"), ("c", "FETCH 0")] {
+      log_in_office(desk)
+      _ = send(desk, [command])
+    }
+
+    lines = [("a", "ACK 4"), ("b", "ACK 2"), ("c", "ACK 1"), ("ann", "NEW 4 ORDER 9 ferns")]
+    prompt = simulate(only: [], () => tasks.map(lines, ((name, line)) => send(name, [line])))
+    wait(10s)  // A simulation can pause a change for longer than `send` listens.
+    replies = List.filled_by(lines.size, at => prompt[at] + send(lines[at].0, []))
+    expect replies == [["ACKED 4"], ["ACKED 2"], ["ACKED 1"], []]
+    expect ask("FETCH 0") == ["ITEMS 2", palms, "5 ann 4 ORDER 9 ferns"]
   })
 }

@@ -27,8 +27,9 @@ test "when the disk is full, the office can still take every order that was acce
     fill_disk()
 
     log_in_office()
+    fetch = each("FETCH 0", "FETCH 0 ann")
     for id in 1..=300 by 10 {
-      expect queued()[..10] == List.filled_by(10, i => "{id + i} ann {id + i} ORDER roses")
+      expect ask(fetch)[1..11] == List.filled_by(10, i => "{id + i} ann {id + i} ORDER roses")
       expect send("office", ["ACK {id + 9}"]) == ["ACKED {id + 9}"]
 
       // A wholesaler that keeps reconnecting mustn't use up the room.

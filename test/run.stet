@@ -45,11 +45,12 @@ fn Client.expect_line(edit self, expected: Str) {
   }
 }
 
-// Fetches and acknowledges this many items, after which the queue has to be empty.
-fn Client.take_items(edit self, count: Int) -> List<Text> {
+// Fetches and acknowledges this many items, after which there have to be none. To take just one
+// wholesaler's, end each fetch with a space and its name.
+fn Client.take_items(edit self, count: Int, suffix: Str = "") -> List<Text> {
   var items = List<Text>()
   while items.size < count {
-    @send(["FETCH 60"])
+    @send(["FETCH 60{suffix}"])
     size = @read_line().trim_prefix("ITEMS ").to_int() else panic("the reply has no count")
     if size == 0 { panic("an order is missing") }
     for _ in 0..size { items.push(@read_line()) }
@@ -58,7 +59,7 @@ fn Client.take_items(edit self, count: Int) -> List<Text> {
     @expect_line("ACKED {id}")
   }
 
-  @send(["FETCH 0"])
+  @send(["FETCH 0{suffix}"])
   @expect_line("ITEMS 0")
   if items.size != count { panic("there are too many items") }
   items
@@ -239,6 +240,46 @@ fn pile_up_closed_orders(port: Int) {
   if piled_up > alone * 10 { panic("closed orders slow the office down") }
 }
 
+// Times a fetch that finds just w0's order.
+fn Client.time_fetch(edit self, command: Str) -> Duration {
+  var quickest = forever
+  for _ in 0..50 {
+    began = Clock.monotonic()
+    @send([command])
+    @expect_line("ITEMS 1")
+    @expect_line("1 w0 1 ORDER palms")
+    quickest = min(quickest, Clock.monotonic() - began)
+  }
+
+  quickest
+}
+
+// On an empty journal, one order waits while Ann sends 100,000, and while her desk takes them.
+fn pile_up_anns_items(port: Int) {
+  var office = connect(port + 1, token("office"), "WELCOME")
+  var other = connect(port, "{token("w0")} 1 1", "WELCOME 1 1")
+  other.send(["NEW 1 ORDER palms", "HEARTBEAT 2 1"])
+  other.expect_line("HEARTBEAT 1 2")
+  alone = office.time_fetch("FETCH 0 w0")
+
+  var ann = connect(port, "{token("ann")} 1 1", "WELCOME 1 1")
+  var desk = connect(port + 1, token("office"), "WELCOME")
+  ann.send(List.filled_by(300, i => "NEW {i + 1} ORDER roses"))
+  _ = desk.take_items(300, " ann")
+  past_a_page = office.time_fetch("FETCH 0")
+
+  ann.send(List.filled_by(100_000, i => "NEW {i + 301} ORDER roses") + ["HEARTBEAT 100301 1"])
+  ann.expect_line("HEARTBEAT 1 100301")
+  among_many = office.time_fetch("FETCH 0 w0")
+  Log.line("FETCH by name: {alone} alone, and {among_many} among Ann's items")
+  if among_many > alone * 10 { panic("another wholesaler's items slow a desk down") }
+
+  _ = desk.take_items(100_000, " ann")
+  past_many = desk.time_fetch("FETCH 0")
+  Log.line("FETCH: {past_a_page} once Ann's desk has taken 300, and {past_many} after the rest")
+  if past_many > past_a_page * 10 { panic("items that a desk has taken slow the office down") }
+}
+
 fn stop_server(server: exec.Child) {
   if exec.stop(server, :term, 10s) is not :exited(0) { panic("the server didn't stop cleanly") }
 }
@@ -268,4 +309,8 @@ fn main() {
   fourth = start_server(port, folder: "closed")
   timed("closed orders", () => pile_up_closed_orders(port))
   stop_server(fourth)
+
+  fifth = start_server(port, folder: "desks")
+  timed("desks", () => pile_up_anns_items(port))
+  stop_server(fifth)
 }
