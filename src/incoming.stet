@@ -187,7 +187,7 @@ fn enqueue(edit state: State, wholesaler: Text, start: NextNumber, stop: NextNum
     }
 
     state.queue.insert(last_id + at + 1, Entry { wholesaler, number })
-    state.queue_by_name.put((wholesaler, last_id + at + 1), number)
+    state.queue_by_name.put((wholesaler, last_id + at + 1), ())
   }
 
   orders.open_queued(edit state, wholesaler, due)

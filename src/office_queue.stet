@@ -22,33 +22,23 @@ spec fn Scope.has(self, state: State, id: Int) -> Bool {
 
 // Returns the scope's oldest items that haven't been acknowledged.
 pub fn fetch(state: State, scope: Scope) -> List<Item> {
-  // **Each item has the message that its own wholesaler sent** under that number.
+  // **An item has the same id whichever way it's fetched,** which is its place in the one queue,
+  // and has the message that its own wholesaler sent under that number.
   claim every item in result {
-    state.received.row((item.wholesaler, item.number)) == some(item.message)
-  }
-
-  // **An item has the same id, whichever way it's fetched,** which is its place in the one queue.
-  claim if state.has_sound_index() {
-    every item in result {
-      state.queue.row(item.id) is some(entry)
-        and entry.wholesaler == item.wholesaler
-        and entry.number == item.number
-    }
+    state.queue.row(item.id) is some(entry)
+      and entry.wholesaler == item.wholesaler
+      and entry.number == item.number
+      and state.received.row((item.wholesaler, item.number)) == some(item.message)
   }
 
   // **A fetch for one wholesaler shows no other's items,** and none shows what's been acknowledged.
-  claim if scope is :only(name) {
-    every item in result { item.wholesaler == name }
+  claim if state.has_sound_index() {
+    every item in result { scope.has(state, item.id) and state.is_waiting(item.id) }
   }
-
-  claim every item in result { item.id > state.acknowledged_for(item.wholesaler) }
 
   // **The office is shown all that it asked for,** oldest first, up to a full page.
   claim result.size <= 256
-  claim if state.has_sound_index() {
-    every i in 1..result.size { result[i - 1].id < result[i].id }
-  }
-
+  claim every i in 1..result.size { result[i - 1].id < result[i].id }
   claim if state.has_sound_index() {
     every id: Int {
       if state.is_waiting(id) and scope.has(state, id) {
@@ -59,7 +49,7 @@ pub fn fetch(state: State, scope: Scope) -> List<Item> {
 
   rows = match scope {
     :everyone => oldest_waiting(state)
-    :only(wholesaler) => oldest_of(state, wholesaler, Int.max_value())
+    :only(wholesaler) => rows_of(state, oldest_ids_of(state, wholesaler, Int.max_value()))
   }
 
   rows.map(((id, entry)) => {
@@ -75,31 +65,45 @@ fn oldest_waiting(state: State) -> List<(Int, Entry)> {
   if rows.size < page_size or waiting.size == page_size { return waiting }
 
   // Walking further could mean passing every item that has been acknowledged by name.
-  merge_oldest(state)
+  rows_of(state, oldest_ids(state))
 }
 
-fn merge_oldest(state: State) -> List<(Int, Entry)> {
-  var rows = List<(Int, Entry)>()
+fn rows_of(state: State, ids: [Int]) -> List<(Int, Entry)> {
+  ids.map(id => (id, state.queue.get(id) else panic("every indexed id is in the queue")))
+}
+
+// A page of everyone's waiting ids, made from each wholesaler's own.
+fn oldest_ids(state: State) -> List<Int> {
+  var ids = List<Int>()
   for wholesaler in state.sessions.all().keys() {
-    last_id = if rows.size == page_size { rows[page_size - 1].0 } else { Int.max_value() }
-    own = oldest_of(state, wholesaler, last_id)
-    if own.is_empty() { continue }
-    rows.append(own)
-    rows.sort_by(row => row.0)
-    rows.truncate(page_size)
+    last_id = if ids.size == page_size { ids[page_size - 1] } else { Int.max_value() }
+    ids = merge(ids, oldest_ids_of(state, wholesaler, last_id))
   }
 
-  rows
+  ids
 }
 
-// A page of one wholesaler's waiting items, with ids up to and including `last_id`.
-fn oldest_of(state: State, wholesaler: Text, last_id: Int) -> List<(Int, Entry)> {
-  rows = state.queue_by_name.all()
+// A page of one wholesaler's waiting ids, up to and including `last_id`.
+fn oldest_ids_of(state: State, wholesaler: Text, last_id: Int) -> List<Int> {
+  keys = state.queue_by_name.all()
     .after((wholesaler, state.acknowledged_for(wholesaler)))
     .through((wholesaler, last_id))
     .limit(page_size)
-    .to_list()
-  rows.map(((key, number)) => (key.1, Entry { wholesaler, number }))
+    .keys()
+  keys.map(key => key.1)
+}
+
+// Makes one page of the lowest ids in two.
+fn merge(a: [Int], b: [Int]) -> List<Int> {
+  var ids = List<Int>(), i = 0, j = 0
+  while ids.size < page_size and (i < a.size or j < b.size) {
+    id = if j == b.size or (i < a.size and a[i] < b[j]) { a[i] } else { b[j] }
+    ids.push(id)
+    if a.get(i) == id { i += 1 }
+    if b.get(j) == id { j += 1 }
+  }
+
+  ids
 }
 
 // Whether any of the scope's items was queued after the one with this id.
@@ -108,11 +112,9 @@ pub fn has_items_after(state: State, scope: Scope, last_id: Size) -> Bool {
     result == any id: Int { id > last_id and scope.has(state, id) }
   }
 
-  match scope {
-    :everyone => state.queue.has(last_id + 1)
-    :only(name) =>
-      not state.queue_by_name.all().under(name).after((name, last_id)).limit(1).keys().is_empty()
-  }
+  :only(name) = scope else return state.queue.has(last_id + 1)
+  next = state.queue_by_name.all().under(name).after((name, last_id)).limit(1).keys()
+  not next.is_empty()
 }
 
 // ## Acknowledging

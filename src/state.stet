@@ -59,9 +59,9 @@ pub type State {
   pub received: Journal = store.Table(),
   // All that has ever been queued, by an id that counts from 1.
   pub queue: store.Table<Int, Entry, store.OnDisk> = store.Table(),
-  // The number of each queued message, by wholesaler and id. It lacks those that were acknowledged
-  // under a build that didn't have this table.
-  pub queue_by_name: store.Table<(Text, Int), Int, store.OnDisk> = store.Table(),
+  // The queue's ids, by wholesaler. It lacks those that were acknowledged under a build that didn't
+  // have this table.
+  pub queue_by_name: store.Table<(Text, Int), (), store.OnDisk> = store.Table(),
   // The number of the office's answer to each order, by wholesaler and the order's number.
   pub answers: store.Table<(Text, Int), Number, store.OnDisk> = store.Table(),
   // The open orders, so that finding them doesn't take a walk through the journal. This and the
@@ -271,8 +271,8 @@ pub spec fn State.has_sound_index(self) -> Bool {
 
   all_are_real = every wholesaler: Text {
     every id: Int {
-      if @queue_by_name.row((wholesaler, id)) is some(number) {
-        @queue.row(id) is some(entry) and entry.wholesaler == wholesaler and entry.number == number
+      if @queue_by_name.row((wholesaler, id)) is not none {
+        @queue.row(id) is some(entry) and entry.wholesaler == wholesaler
       }
     }
   }

@@ -44,7 +44,7 @@ fn in_batches(last: Int, step: fn(edit State, Number)) {
 
 fn index_entry(edit state: State, id: Int) {
   entry = state.queue.get(id) else panic("the queue's ids are unbroken")
-  state.queue_by_name.put((entry.wholesaler, id), entry.number)
+  state.queue_by_name.put((entry.wholesaler, id), ())
 }
 
 // An order whose answer has been recorded was opened before that.

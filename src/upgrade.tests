@@ -35,7 +35,9 @@ test "every waiting item is indexed, across batches and after a start that stopp
     })
 
     index_queue()
-    expect store.read_state(database.state(), state => state.queue_by_name.all().values())
-      == List.filled_by(waiting, at => 11 + at)
+    expect store.read_state(
+      database.state(),
+      state => state.queue_by_name.all().keys().map(key => key.1),
+    ) == List.filled_by(waiting, at => 11 + at)
   }
 }
