@@ -28,6 +28,7 @@ pub fn receive_all(edit state: State, wholesaler: Text, frames: [Frame]) -> Endi
 
   claim only_adds(old state, state, wholesaler)
   claim if (old state).has_sound_queue() { state.has_sound_queue() }
+  claim if (old state).has_sound_index() { state.has_sound_index() }
   claim if (old state).has_sound_buffers() { state.has_sound_buffers() }
   claim if (old state).has_sound_orders() { state.has_sound_orders() }
 
@@ -96,6 +97,7 @@ pub fn receive(edit state: State, wholesaler: Text, frame: Frame) {
   }
 
   claim if (old state).has_sound_queue() { state.has_sound_queue() }
+  claim if (old state).has_sound_index() { state.has_sound_index() }
   claim if (old state).has_sound_buffers() { state.has_sound_buffers() }
   claim if (old state).has_sound_orders() { state.has_sound_orders() }
   claim only_affects(old state, state, wholesaler)
@@ -155,6 +157,8 @@ fn is_repeat_of(message: Message, original: Message?) -> Bool {
 fn enqueue(edit state: State, wholesaler: Text, start: NextNumber, stop: NextNumber) -> Size {
   claim queues_in_order(old state, state, wholesaler, start, stop)
   claim result == count_between(state.received, wholesaler, start, stop)
+  claim indexes_new_ids(old state, state, wholesaler)
+  claim keeps_queue(old state, state)
 
   // **The orders among them are opened,** and nothing else is.
   claim every name: Text {
@@ -182,6 +186,8 @@ fn enqueue(edit state: State, wholesaler: Text, start: NextNumber, stop: NextNum
       last_id < id <= last_id + at or state.queue.row(id) == (old state).queue.row(id)
     }
 
+    invariant indexes_new_ids(old state, state, wholesaler)
+    invariant keeps_queue(old state, state)
     invariant every done in due[..at] {
       any id in last_id + 1..last_id + at + 1 { state.queue.row(id)?.number == some(done) }
     }
@@ -286,16 +292,29 @@ spec fn only_adds(before: State, after: State, wholesaler: Text) -> Bool {
     before.received.row(key) is none or identical(after.received.row(key), before.received.row(key))
   }
 
-  queue_is_kept = every id: Int {
-    before.queue.row(id) is none or identical(after.queue.row(id), before.queue.row(id))
-  }
-
   received_is_kept
-    and queue_is_kept
+    and keeps_queue(before, after)
     and identical(after.sent, before.sent)
     and identical(after.sent_keys, before.sent_keys)
     and identical(after.answers, before.answers)
     and after.session(wholesaler).next_out == before.session(wholesaler).next_out
+}
+
+spec fn keeps_queue(before: State, after: State) -> Bool {
+  every id: Int {
+    before.queue.row(id) is none or identical(after.queue.row(id), before.queue.row(id))
+  }
+}
+
+// Whether `queue_by_name` has gained just the queue's new ids, under this wholesaler.
+spec fn indexes_new_ids(before: State, after: State, wholesaler: Text) -> Bool {
+  every name: Text {
+    every id: Int {
+      is_new = before.queue.row(id) is none and after.queue.row(id) is not none
+      (after.queue_by_name.row((name, id)) is not none)
+        == (before.queue_by_name.row((name, id)) is not none or (name == wholesaler and is_new))
+    }
+  }
 }
 
 spec fn carries(frame: Frame, number: Int, row: Message?) -> Bool {

@@ -60,6 +60,21 @@ pub fn fetch(state: State, scope: Scope) -> List<Item> {
 }
 
 fn oldest_waiting(state: State) -> List<(Int, Entry)> {
+  claim every (id, entry) in result { state.queue.row(id) == some(entry) }
+  claim result.size <= page_size and every i in 1..result.size { result[i - 1].0 < result[i].0 }
+  claim if state.has_sound_index() {
+    every row in result { state.is_waiting(row.0) }
+  }
+
+  claim if state.has_sound_index() {
+    every id: Int {
+      if state.is_waiting(id) {
+        result.any(row => row.0 == id)
+          or (result.size == page_size and result[page_size - 1].0 < id)
+      }
+    }
+  }
+
   rows = state.queue.all().after(state.acknowledged()).limit(page_size).to_list()
   waiting = rows.filter(((id, entry)) => id > state.acknowledged_for(entry.wholesaler))
   if rows.size < page_size or waiting.size == page_size { return waiting }
@@ -69,13 +84,41 @@ fn oldest_waiting(state: State) -> List<(Int, Entry)> {
 }
 
 fn rows_of(state: State, ids: [Int]) -> List<(Int, Entry)> {
+  claim result.size == ids.size
+  claim every at, id in ids {
+    result[at].0 == id and state.queue.row(id) == some(result[at].1)
+  }
+
   ids.map(id => (id, state.queue.get(id) else panic("every indexed id is in the queue")))
 }
 
 // A page of everyone's waiting ids, made from each wholesaler's own.
 fn oldest_ids(state: State) -> List<Int> {
+  claim is_page(result)
+  claim if state.has_sound_index() {
+    every id in result { state.is_waiting(id) }
+  }
+
+  claim if state.has_sound_index() {
+    every id: Int {
+      if state.is_waiting(id) { accounts_for(result, id) }
+    }
+  }
+
+  names = state.sessions.all().keys()
   var ids = List<Int>()
-  for wholesaler in state.sessions.all().keys() {
+  for at, wholesaler in names {
+    invariant is_page(ids)
+    invariant if state.has_sound_index() {
+      every id in ids { state.is_waiting(id) }
+    }
+
+    invariant every name in names[..at] {
+      every id: Int {
+        if is_listed(state, name, id) { accounts_for(ids, id) }
+      }
+    }
+
     last_id = if ids.size == page_size { ids[page_size - 1] } else { Int.max_value() }
     ids = merge(ids, oldest_ids_of(state, wholesaler, last_id))
   }
@@ -85,6 +128,12 @@ fn oldest_ids(state: State) -> List<Int> {
 
 // A page of one wholesaler's waiting ids, up to and including `last_id`.
 fn oldest_ids_of(state: State, wholesaler: Text, last_id: Int) -> List<Int> {
+  claim is_page(result)
+  claim every id in result { is_listed(state, wholesaler, id) }
+  claim every id: Int {
+    if id <= last_id and is_listed(state, wholesaler, id) { accounts_for(result, id) }
+  }
+
   keys = state.queue_by_name.all()
     .after((wholesaler, state.acknowledged_for(wholesaler)))
     .through((wholesaler, last_id))
@@ -95,8 +144,25 @@ fn oldest_ids_of(state: State, wholesaler: Text, last_id: Int) -> List<Int> {
 
 // Makes one page of the lowest ids in two.
 fn merge(a: [Int], b: [Int]) -> List<Int> {
+  proved require is_page(a) and is_page(b)
+  claim is_page(result)
+  claim every id in result { a.has(id) or b.has(id) }
+  claim every id: Int {
+    if accounts_for(a, id) or accounts_for(b, id) { accounts_for(result, id) }
+  }
+
   var ids = List<Int>(), i = 0, j = 0
   while ids.size < page_size and (i < a.size or j < b.size) {
+    invariant is_page(ids) and 0 <= i <= min(a.size, ids.size) and 0 <= j <= min(b.size, ids.size)
+    invariant every taken in ids {
+      (a.has(taken) or b.has(taken))
+        and (i == a.size or taken < a[i])
+        and (j == b.size or taken < b[j])
+    }
+
+    invariant every k in 0..i { ids.has(a[k]) and ids[k] <= a[k] }
+    invariant every k in 0..j { ids.has(b[k]) and ids[k] <= b[k] }
+
     id = if j == b.size or (i < a.size and a[i] < b[j]) { a[i] } else { b[j] }
     ids.push(id)
     if a.get(i) == id { i += 1 }
@@ -106,14 +172,43 @@ fn merge(a: [Int], b: [Int]) -> List<Int> {
   ids
 }
 
+spec fn is_page(ids: [Int]) -> Bool {
+  ids.size <= page_size and every i in 0..ids.size {
+    every j in 0..i { ids[j] < ids[i] }
+  }
+}
+
+// Whether the page has this id, or was full before it.
+spec fn accounts_for(page: [Int], id: Int) -> Bool {
+  page.has(id) or (page.size == page_size and page[page_size - 1] < id)
+}
+
+// Whether `queue_by_name` has this id under the wholesaler, past what's been acknowledged.
+spec fn is_listed(state: State, wholesaler: Text, id: Int) -> Bool {
+  state.queue_by_name.row((wholesaler, id)) is not none and id > state.acknowledged_for(wholesaler)
+}
+
 // Whether any of the scope's items was queued after the one with this id.
 pub fn has_items_after(state: State, scope: Scope, last_id: Size) -> Bool {
   claim if state.has_sound_queue() and state.has_sound_index() and last_id >= state.acknowledged() {
     result == any id: Int { id > last_id and scope.has(state, id) }
   }
 
+  prove if scope is :everyone and state.queue.row(last_id + 1) is not none {
+    scope.has(state, last_id + 1)
+  }
+
   :only(name) = scope else return state.queue.has(last_id + 1)
   next = state.queue_by_name.all().under(name).after((name, last_id)).limit(1).keys()
+  prove every key in next {
+    key.0 == name and key.1 > last_id and state.queue_by_name.row((name, key.1)) is not none
+  }
+
+  prove if state.has_sound_index() and next.size > 0 { scope.has(state, next[0].1) }
+  prove every id: Int {
+    if id > last_id and state.queue_by_name.row((name, id)) is not none { next.size > 0 }
+  }
+
   not next.is_empty()
 }
 
@@ -134,7 +229,8 @@ pub fn Shown.add(edit self, scope: Scope, items: [Item]) {
 fn Shown.last_for(self, wholesaler: Text) -> Int { max(@everyone, @by_name.get(wholesaler) else 0) }
 
 spec fn Shown.has(self, state: State, id: Int) -> Bool {
-  state.queue.row(id) is some(entry) and id <= @last_for(entry.wholesaler)
+  state.queue.row(id) is some(entry)
+    and (id <= @everyone or (@by_name.get(entry.wholesaler) is some(last_id) and id <= last_id))
 }
 
 // Acknowledges the items up to `id` that the caller has been shown. Taking any others would lose
@@ -171,6 +267,11 @@ pub fn acknowledge(edit state: State, id: Size, shown: Shown) {
   for_all = min(id, shown.everyone)
   if for_all > state.acknowledged() { state.set_acknowledged(for_all) }
   for name, last_id in shown.by_name {
+    invariant every other: Text {
+      done = if _rest.has(other) { shown.everyone } else { shown.last_for(other) }
+      state.acknowledged_for(other) == max((old state).acknowledged_for(other), min(id, done))
+    }
+
     own = min(id, last_id)
     if own > state.acknowledged_for(name) { state.set_acknowledged_for(name, own) }
   }
