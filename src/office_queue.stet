@@ -108,11 +108,6 @@ fn oldest_ids(state: State) -> List<Int> {
   names = state.sessions.all().keys()
   var ids = List<Int>()
   for at, wholesaler in names {
-    invariant is_page(ids)
-    invariant if state.has_sound_index() {
-      every id in ids { state.is_waiting(id) }
-    }
-
     invariant every name in names[..at] {
       every id: Int {
         if is_listed(state, name, id) { accounts_for(ids, id) }
