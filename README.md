@@ -15,6 +15,8 @@ A wholesaler has one session for good. Its numbers never start again, and its jo
 
 The first start on a journal from before receipts reads it through before it listens, which takes about 10 seconds for each million messages and needs room on the disk. If that's cut short, the next start finishes it. An order's first confirmation is its answer, and none is received until its wholesaler next logs in. Take a backup first, since an older build refuses a journal that this one has opened.
 
+The first start on a journal from before `FETCH` took a name also goes through its unacknowledged items, at about 5 seconds for each million. That too needs room on the disk, is finished by the next start if it's cut short, and calls for a backup first.
+
 ## An example
 Ann's connection dropped. Her first order was lost, and meanwhile the office (port 7001) has sent her two messages. `>` marks what a client sends.
 
@@ -117,10 +119,13 @@ Every number below the server's `in` is safely on disk, so a wholesaler can forg
 | `LOGIN token` | `WELCOME` |
 | `SEND wholesaler key message` | `SENT number`, once it's on disk. Give each of a wholesaler's messages its own key, of up to 64 bytes. After a lost reply, send it again with the same key, and it's only numbered once |
 | `FETCH seconds` | `ITEMS n`, and then the oldest unacknowledged items, up to 256, as `id wholesaler number message`. If there are none, it waits for up to that long, 60 at most |
-| `ACK id` | `ACKED id`. Every item up to that one leaves the queue. Until then an item is shown again, always with the same id |
+| `FETCH seconds wholesaler` | The same, for just that wholesaler's items, however many of the others' are waiting. Another's item doesn't end the wait |
+| `ACK id` | `ACKED id`. Every item up to that one that this connection has been shown leaves the queue, for every desk. Until then an item is shown again, with the same id whichever way it's fetched |
 | `OPEN wholesaler after` | `ORDERS n`, and then its open orders with numbers above `after`, lowest first and up to 256, as `number state ORDER details`. `after` is 0 to 10^15, and the state is `unanswered`, `confirmed` or `declined` |
 | `SESSIONS` | `SESSIONS n`, and then a line for each name that has a token, in byte order, as `wholesaler connection unanswered unreceived missing held` |
 | `LOGOUT` | `BYE logout` |
+
+One connection may use both forms of `FETCH`, and its `ACK` covers what any of its fetches has shown it. So a desk that only fetches Ann's items never takes Bo's, but one that has also fetched with no name acknowledges those items too. An `ACK` is refused unless its own item has been shown on that connection, or has already left the queue.
 
 The office's confirmation or decline of an order is its *answer*, and is final. A wholesaler's aren't checked, and answer none of its own orders. An order is *open* from when it's queued until its wholesaler gives a receipt for its answer, whether or not the office has acknowledged it. `OPEN` and `SESSIONS` change nothing, don't wait and don't count as a fetch. In `SESSIONS`:
 - `connection` is `online` while the connection of its latest login is open, as far as the server knows, and otherwise `offline`. A dead line can look open until it has been silent for 60 seconds.
@@ -157,6 +162,7 @@ These hold on a new server and after every change, including any kind that's add
 - **History.** No change alters or removes a journaled message, a `SEND`'s key, a place in the queue or the record of an answer.
 - **Used numbers.** A session's first unused number never goes back.
 - **The queue** has each wholesaler's journaled messages once and in order, up to the first number that's missing, and has nothing else. The count of the messages that are held beyond that is right.
+- **Each wholesaler's items.** The table behind a `FETCH` by name has every unacknowledged item under its own wholesaler, and no other. That it's filled in rightly from an older journal is only tested.
 - **The journal** has a message for every number that a session has given out, and for no other.
 - **One answer.** No change journals an answer to an order that has one.
 - **Open orders.** A receipt never goes back, or covers a number that hasn't been given out, so a closed order stays closed. The tables behind `OPEN` and `SESSIONS` have every open order, and each order's first answer. That they're filled in rightly from an older journal is only tested.
@@ -168,7 +174,7 @@ These are about the functions that decide, and how connections call them.
 - **Missing ranges.** The ranges worked out between two numbers hold exactly those that haven't arrived. When they're asked for is only tested.
 - **Resending.** A connection's pages of repeats join up to just the numbers that it asked for, in that order, and come before anything new. Its new pages join up too, and only have numbers past those that it was sent before. A page's lines account for each of its numbers, once and in order, and have the page's mark. A gap covers only expired offers, and never an order, a confirmation or a decline. Each message is the one journaled under its number, and isn't an expired offer. It's only tested that a connection starts from the number in its `WELCOME`, passes on each `RESEND`, goes on until no page is left, and reads the clock for each.
 - **The office's messages.** A `SEND` with a new key takes the session's next number, unless the numbers have run out, or it answers no queued order or one that has an answer. `already-answered` gives that answer's number. One with a used key changes nothing, and gets the earlier number if its message is the same. Refusing an unknown wholesaler is only tested.
-- **The office's queue.** A fetch finds the oldest unacknowledged items, up to 256, in order and with none left out, each with its own wholesaler's message. Only an acknowledgment removes items, and none past its id, or past what was fetched on that connection. Waiting for items is only tested.
+- **The office's queue.** A fetch finds the oldest unacknowledged items, either everyone's or just the named wholesaler's, up to 256, in order and with none left out. Each has its own wholesaler's message, and the same id either way. Only an acknowledgment removes items, and none past its id. Nor does it remove an item unless a fetch on that connection, with no name or with that item's wholesaler's, got as far as its id. Waiting for items is only tested, and so are refusing an unknown name, and that a connection remembers all its fetches, so that an `ACK` takes all that they showed.
 - **Listing orders.** `OPEN` finds just the queued orders above its number whose answers haven't been received, lowest first, up to 256 and with none left out. Each has the details that were sent, and the state that its first answer gives it. The counts in `SESSIONS` are only tested, against a model, and so is who's online.
 - **Keeping wholesalers apart.** A wholesaler's connection only logs in, announces, receives and resends under the name that its token was found to have, and none of that changes another's session or journal. A login, each announcement, each message or gap, and each page gets the same answer or refusal, whatever the others have traded. Only a connection that has logged in at the office's port can fetch, acknowledge, `SEND`, or list orders or sessions. Checking a token is only tested, and so is that the lines made from those answers add nothing of another's. How long an answer takes isn't hidden, and nor is a full disk or port.
 
@@ -176,4 +182,4 @@ The store also checks every change as it runs, and saves nothing if a session's 
 
 A resend, a fetch or an `OPEN` panics, and ends its connection, if a message is missing from the journal. The rules above say that none is, and it's proved that no page goes past the journal's end, as long as that never moves back. But no single proof rules those panics out.
 
-The rest is only tested: reading lines, including those that are cut, parsing and writing them, takeovers and freeing the connection that they replace, timeouts, refusing a bad token at the start, the limit on wrong tokens, acknowledging on a full disk, and recovery from crashes, power failures and bad disks. test/run.stet tries the built server with a full buffer, large resends in both directions, 200 wholesalers at once, resends that are abandoned, more connections than it has room for, and the speed of `OPEN` and `SESSIONS` with 50,000 closed orders.
+The rest is only tested: reading lines, including those that are cut, parsing and writing them, takeovers and freeing the connection that they replace, timeouts, refusing a bad token at the start, the limit on wrong tokens, acknowledging on a full disk, and recovery from crashes, power failures and bad disks. test/run.stet tries the built server with a full buffer, large resends in both directions, 200 wholesalers at once, resends that are abandoned, more connections than it has room for, the speed of `OPEN` and `SESSIONS` with 50,000 closed orders, and the speed of both forms of `FETCH` beside 100,000 of another desk's items.
