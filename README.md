@@ -156,30 +156,35 @@ If the server is waiting for a wholesaler to read when that connection is replac
 A public address may try 30 wrong tokens of under 16 bytes, and then one every 2 seconds. Longer tokens are always checked, and so are all tokens from a local or private address, such as a tunnel's. So it's a token's randomness that protects it.
 
 ## What's proved
-The proofs cover calls that return, and take the store library's word for how its tables work.
+The proofs cover calls that return, and take the store library's word for how its tables work. Three gaps apply to all of them:
+- **Lines.** What's proved is what the server decides. Reading and parsing lines is only tested, and so is that a reply says just what was decided: for example, that `ITEMS` lists all that a fetch found, that `WELCOME` and `HEARTBEAT` have the session's numbers, and that a wholesaler's lines have nothing of another's.
+- **The disk.** That a change is on disk before it's answered is only tested, and so is recovery from crashes, power failures and bad disks.
+- **Older journals.** The rules are proved from an empty journal, and nothing checks them of data that's already on disk. That an upgrade finds all of an older journal's items, orders and answers is only tested. Both forms of `FETCH` rely on that, as do `OPEN`, `SESSIONS` and refusing a second answer.
 
-These hold on a new server and after every change, including any kind that's added later. Nothing reads through data that's already on disk to check them.
-- **History.** No change alters or removes a journaled message, a `SEND`'s key, a place in the queue or the record of an answer.
+These hold after every change, including any kind that's added later.
+- **History.** A journaled message, a `SEND`'s key, an item's id and an order's answer are never altered or removed.
 - **Used numbers.** A session's first unused number never goes back.
-- **The queue** has each wholesaler's journaled messages once and in order, up to the first number that's missing, and has nothing else. The count of the messages that are held beyond that is right.
-- **Each wholesaler's items.** The table behind a `FETCH` by name has every unacknowledged item under its own wholesaler, and no other. That it's filled in rightly from an older journal is only tested.
-- **The journal** has a message for every number that a session has given out, and for no other.
-- **One answer.** No change journals an answer to an order that has one.
-- **Open orders.** A receipt never goes back, or covers a number that hasn't been given out, so a closed order stays closed. The tables behind `OPEN` and `SESSIONS` have every open order, and each order's first answer. That they're filled in rightly from an older journal is only tested.
+- **Once and in order.** Each wholesaler's journaled messages have been queued once and in order, up to the first number that's missing, and nothing else has been queued. The count of the messages that are held beyond that is right.
+- **Each wholesaler's items.** Every unacknowledged item is filed under its own wholesaler's name, and no other.
+- **Sent messages.** The journal has a message for every number that the server has given out, and for no other.
+- **One answer.** The office never gives an order a second answer.
+- **Open orders.** A receipt never goes back, so a closed order stays closed. Nor does it cover a number that the server hasn't given out. It's the wholesaler's word, and isn't checked against what was delivered.
 
-These are about the functions that decide, and how connections call them.
+These hold of what the server decides.
 - **Receiving.** Of the messages and gaps that are read together, all count up to the first that's refused, and the rest add nothing. An order, confirmation or decline that's accepted is in the journal as it was sent. A message is refused as too low exactly when its number has arrived and it has no repeat mark. The only other refusals are of a repeat that conflicts, of a jump, and of something early when the session is at a limit. Closing the connection is only tested.
-- **Comparing numbers.** A login's or a heartbeat's numbers pass exactly when the wholesaler is past all of its own that are used, doesn't jump, and claims none that the server hasn't given out. One that's accepted leaves its `out` as the first unused number, so that no lower `out` can pass, and raises the session's receipt to its `in` if that's higher. It changes no other number, and one that's refused changes nothing. No message, gap or `SEND` moves a receipt. A heartbeat isn't answered until it has passed. A connection's messages and announcements are only taken while its login is the latest. That an announcement or a receipt is on disk before it's answered is only tested, and so is that only a full disk lets a receipt be dropped.
+- **Comparing numbers.** A login's or a heartbeat's numbers pass exactly when its `out` is above all its used numbers and doesn't jump, and its `in` isn't above the server's next number. One that's accepted makes its `out` the first unused number, and raises the receipt to its `in` if that's higher. It changes no other number, and one that's refused changes nothing. No message, gap or `SEND` moves a receipt. A heartbeat isn't answered until it has passed. Its receipt is only dropped if saving fails, and it's only tested that this takes a full disk.
+- **Takeovers.** A connection's messages, gaps and heartbeats only change the session while its login is the latest. Ending the connection that was replaced is only tested.
 - **Jumps.** No login, heartbeat, message or gap moves the first unused number up by more than 1,000,000. Only a line that would do so is refused as a jump.
-- **Missing ranges.** The ranges worked out between two numbers hold exactly those that haven't arrived. When they're asked for is only tested.
-- **Resending.** A connection's pages of repeats join up to just the numbers that it asked for, in that order, and come before anything new. Its new pages join up too, and only have numbers past those that it was sent before. A page's lines account for each of its numbers, once and in order, and have the page's mark. A gap covers only expired offers, and never an order, a confirmation or a decline. Each message is the one journaled under its number, and isn't an expired offer. It's only tested that a connection starts from the number in its `WELCOME`, passes on each `RESEND`, goes on until no page is left, and reads the clock for each.
-- **The office's messages.** A `SEND` with a new key takes the session's next number, unless the numbers have run out, or it answers no queued order or one that has an answer. `already-answered` gives that answer's number. One with a used key changes nothing, and gets the earlier number if its message is the same. Refusing an unknown wholesaler is only tested.
-- **The office's queue.** A fetch finds the oldest unacknowledged items, either everyone's or just the named wholesaler's, up to 256, in order and with none left out. Each has its own wholesaler's message, and the same id either way. Only an acknowledgment removes items, and none past its id. Nor does it remove an item unless a fetch on that connection, with no name or with that item's wholesaler's, got as far as its id. Waiting for items is only tested, and so are refusing an unknown name, and that a connection remembers all its fetches, so that an `ACK` takes all that they showed.
+- **Missing ranges.** The ranges that the server finds missing hold exactly the numbers that haven't arrived. Where it looks for them, and when it asks, are only tested.
+- **Resending.** A resend accounts for each number that was asked for, once and in order, marks its messages as repeats, and comes before anything new. New messages follow one another with no number left out or used again. A gap covers only expired offers, and never an order, a confirmation or a decline. Each message is the one journaled under its number, and isn't an expired offer. It's only tested that a connection starts from the number in its `WELCOME`, acts on each `RESEND`, goes on until all is sent, and judges offers by the current time.
+- **The office's messages.** A `SEND` with a new key takes the session's next number, unless the numbers have run out, or it answers an order that isn't queued or already has an answer. `already-answered` gives that answer's number. A `SEND` with a used key changes nothing, and gets the earlier number if its message is the same.
+- **Fetching.** A fetch finds the oldest unacknowledged items, either everyone's or just the named wholesaler's, up to 256, in order and with none left out. Each has its own wholesaler's message, and the same id either way. Waiting for items is only tested.
+- **Acknowledging.** Only an `ACK` takes items from the queue, and none past its id. It only takes an item if some fetch on its connection, with no name or with that item's wholesaler's, got at least as far as that item. That it takes all such items, from every one of those fetches, is only tested.
 - **Listing orders.** `OPEN` finds just the queued orders above its number whose answers haven't been received, lowest first, up to 256 and with none left out. Each has the details that were sent, and the state that its first answer gives it. The counts in `SESSIONS` are only tested, against a model, and so is who's online.
-- **Keeping wholesalers apart.** A wholesaler's connection only logs in, announces, receives and resends under the name that its token was found to have, and none of that changes another's session or journal. A login, each announcement, each message or gap, and each page gets the same answer or refusal, whatever the others have traded. Only a connection that has logged in at the office's port can fetch, acknowledge, `SEND`, or list orders or sessions. Checking a token is only tested, and so is that the lines made from those answers add nothing of another's. How long an answer takes isn't hidden, and nor is a full disk or port.
+- **Keeping wholesalers apart.** A wholesaler's connection only acts under the name that its token was found to have, and never changes another's session or journal. Its logins, heartbeats, messages, gaps and resends are decided alike, whatever the others have traded. Only a connection that has logged in as the office can fetch, acknowledge, `SEND`, or list orders or sessions. Checking a token is only tested, and so is that a wholesaler's token doesn't work at the office's port. How long an answer takes isn't hidden, and nor is a full disk or port.
 
 The store also checks every change as it runs, and saves nothing if a session's numbers or the acknowledgments would go back, or if a message would be queued twice, out of turn or not at all.
 
-A resend, a fetch or an `OPEN` panics, and ends its connection, if a message is missing from the journal. The rules above say that none is, and it's proved that no page goes past the journal's end, as long as that never moves back. But no single proof rules those panics out.
+A resend, a fetch or an `OPEN` panics, and ends its connection, if a message is missing from the journal. The rules above say that none is, but no single proof rules those panics out.
 
-The rest is only tested: reading lines, including those that are cut, parsing and writing them, takeovers and freeing the connection that they replace, timeouts, refusing a bad token at the start, the limit on wrong tokens, acknowledging on a full disk, and recovery from crashes, power failures and bad disks. test/run.stet tries the built server with a full buffer, large resends in both directions, 200 wholesalers at once, resends that are abandoned, more connections than it has room for, the speed of `OPEN` and `SESSIONS` with 50,000 closed orders, and the speed of both forms of `FETCH` beside 100,000 of another desk's items.
+The rest is only tested: timeouts, refusing an unknown wholesaler, refusing a bad token at the start, the limit on wrong tokens, and acknowledging on a full disk. test/run.stet tries the built server with a full buffer, large resends in both directions, 200 wholesalers at once, resends that are abandoned, more connections than it has room for, the speed of `OPEN` and `SESSIONS` with 50,000 closed orders, and the speed of both forms of `FETCH` beside 100,000 of another desk's items.
