@@ -84,6 +84,36 @@ test "an acknowledgment covers every fetch on its connection, up to its id" {
   })
 }
 
+test "a glance at the whole queue doesn't let a desk's acknowledgment take another's order" {
+  with_desks(() => {
+    queue_four()
+    expect ask("FETCH 0") == ["ITEMS 4", roses, lilies, palms, no_room]
+    expect ask("FETCH 0 ann") == ["ITEMS 3", roses, lilies, no_room]
+    expect ask("ACK 3") == ["REFUSED not-fetched"]
+    for _ in 0..2 { expect ask("ACK 4") == ["ACKED 4"] }
+
+    kill()
+    start([])
+    log_in_office()
+    expect ask("FETCH 0") == ["ITEMS 1", palms]
+  })
+}
+
+test "an empty fetch counts as a connection's latest, and a refused one doesn't" {
+  with_desks(() => {
+    queue_four()
+    _ = send("office", ["FETCH 0 ann", "FETCH 0 bo"])
+    expect ask("ACK 4") == ["REFUSED not-fetched"]
+    expect ask("FETCH 0 di") == ["REFUSED unknown-wholesaler"]
+    expect ask("ACK 3") == ["ACKED 3"]
+    expect ask("FETCH 0 ann") == ["ITEMS 3", roses, lilies, no_room]
+    expect ask("FETCH 0 cy") == ["ITEMS 0"]
+    expect ask("ACK 2") == ["REFUSED not-fetched"]
+    expect ask("FETCH 0") == ["ITEMS 3", roses, lilies, no_room]
+    expect send("office", ["ACK 1", "ACK 4", "FETCH 0"]) == ["ACKED 1", "ACKED 4", "ITEMS 0"]
+  })
+}
+
 test "a fetch by name waits for an item of that wholesaler's" {
   with_desks(() => {
     expect ask("FETCH 30 bo") == []
