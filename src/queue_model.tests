@@ -1,5 +1,5 @@
 // Any run of orders, fetches and acknowledgments at two desks, against a model that remembers each
-// item that a desk has seen. The model calls none of the server's code.
+// desk's latest page. The model calls none of the server's code.
 import server/scenarios { power_loss, start }
 import ./scenes { log_in, log_in_office, send, with_server }
 
@@ -16,13 +16,19 @@ type Step =
   | fetch(Desk, Who?)
   | acknowledge(Desk, Slip)
   | take_page(Desk, Who?)
+  | glance_and_take(Desk, glanced: Who?, taken: Who?)
   | reconnect(Desk)
   | power_fails
 
 type Steps = List<Step> where it.size <= 25
 
-data Queued { id: Int, who: Who, number: Int, is_taken: Bool = false, seen_by: List<Desk> = [] }
-data Model { items: List<Queued> = [], last_shown: [Int; 2] = [0, 0] }
+data Queued { id: Int, who: Who, number: Int, is_taken: Bool = false }
+
+data Model {
+  items: List<Queued> = [],
+  pages: List<List<Int>> = [[], []],
+  last_shown: [Int; 2] = [0, 0],
+}
 
 fn Model.order(edit self, who: Who, count: Size) {
   first = @items.count(item => item.who == who) + 1
@@ -42,20 +48,19 @@ fn Model.expect_page(self, connection: Str, who: Who?) -> List<Int> {
 }
 
 fn Model.fetch(edit self, desk: Desk, who: Who?) {
-  for id in @expect_page(desk.name, who) {
-    @items[id - 1].seen_by.push(desk)
-    @last_shown[Int(desk)] = id
-  }
+  page = @expect_page(desk.name, who)
+  if page.last() is some(id) { @last_shown[Int(desk)] = id }
+  @pages[Int(desk)] = page
 }
 
 fn Model.acknowledge(edit self, desk: Desk, slip: Slip) {
   id = max(@last_shown[Int(desk)] + slip, 0)
   reply = send(desk.name, ["ACK {id}"])
-  if id == 0
-      or (@items.get(id - 1) is some(named) and (named.is_taken or named.seen_by.has(desk))) {
+  page = @pages[Int(desk)]
+  if id == 0 or page.has(id) or @items.get(id - 1)?.is_taken == true {
     expect reply == ["ACKED {id}"]
-    for edit item in @items {
-      if item.id <= id and item.seen_by.has(desk) { item.is_taken = true }
+    for shown in page {
+      if shown <= id { @items[shown - 1].is_taken = true }
     }
   } else {
     expect reply == ["REFUSED not-fetched"]
@@ -64,7 +69,7 @@ fn Model.acknowledge(edit self, desk: Desk, slip: Slip) {
 
 fn Model.reconnect(edit self, desk: Desk) {
   log_in_office(desk.name)
-  for edit item in @items { item.seen_by.retain(it => it != desk) }
+  @pages[Int(desk)] = []
 }
 
 fn Model.play(edit self, step: Step) {
@@ -76,6 +81,10 @@ fn Model.play(edit self, step: Step) {
       @fetch(desk, who)
       @acknowledge(desk, 0)
     }
+    :glance_and_take(desk, glanced, taken) => {
+      @fetch(desk, glanced)
+      @play(:take_page(desk, taken))
+    }
     :reconnect(desk) => @reconnect(desk)
     :power_fails => {
       power_loss()
@@ -86,7 +95,7 @@ fn Model.play(edit self, step: Step) {
   }
 }
 
-test "after any steps, an item is shown until a desk that has seen it acknowledges it" (
+test "after any steps, an item is shown until a desk acknowledges it from its latest page" (
   steps: Steps,
 ) {
   set_time_limit(120s)
