@@ -1,11 +1,11 @@
 # Notes
 
 ## Open questions
-- What should `ACK id` take after a fetch for one wholesaler? It used to take every item up to that id, which would now lose other wholesalers' orders that nobody had seen, against rule 2. So it takes just the items up to that id that its connection has been shown, by any of its fetches, in either form. An id whose item is still waiting, and wasn't shown there, gets `REFUSED not-fetched`.
+None.
 
 ## What must always hold
 1. Every order that a wholesaler sends reaches the office's queue once, in the order of its session's numbers.
-2. An order stays in the queue until the office acknowledges it, on a connection that has been shown it. After that, no fetch shows it again.
+2. An order stays in the queue until the office acknowledges it, on a connection whose latest fetch showed it. After `ACKED id`, no fetch shows anything up to that id that was in that fetch.
 3. A resend accounts for every number that was asked for, and marks its messages as repeats.
 4. A resend never skips an order, a confirmation, a decline or an offer that still stands, and never sends an offer that has expired.
 5. A number that's too low and isn't marked as a repeat ends the session, and changes nothing.
@@ -34,7 +34,7 @@
 - In a journal from before receipts, an order's first confirmation is its answer, and nothing is received until its wholesaler next logs in. Any later confirmations are still resent.
 - A name that has several tokens has one line in `SESSIONS`.
 - The office has one queue, so two of its connections that fetch alike are shown the same items. Fetching by name doesn't hide an item from other desks.
-- An `ACK` of an item that has already left the queue gets `ACKED` on any connection, so it can be sent again after a lost reply. It still takes any earlier items that its connection has been shown.
+- An `ACK` of an item that has already left the queue gets `ACKED` on any connection, so it can be sent again after a lost reply. It still takes any earlier items that its connection's latest fetch showed.
 - The next command on a connection cuts a `FETCH`'s wait short. Another wholesaler's item or another desk's `ACK` doesn't.
 - When the disk is full, the office can still fetch and acknowledge, for as long as the store's reserve lasts.
 - A refused token's message names the setting and the rule, and shows nothing of the setting's value. A token with an ASCII control character is refused too.

@@ -73,14 +73,18 @@ test "a desk's acknowledgment leaves the items that it wasn't shown, even if it'
   })
 }
 
-test "an acknowledgment covers every fetch on its connection, up to its id" {
+test "an acknowledgment covers just the latest fetch on its connection, up to its id" {
   with_desks(() => {
     queue_four()
-    fetches =
-      each(["FETCH 0", "FETCH 0 bo"], ["FETCH 0 bo", "FETCH 0 ann"], ["FETCH 0", "FETCH 0 cy"])
+    (fetches, reply, left): ([Str; 2], Str, List<Text>) = each(
+      (["FETCH 0", "FETCH 0 bo"], "ACKED 3", [roses, lilies, no_room]),
+      (["FETCH 0 bo", "FETCH 0"], "ACKED 3", [no_room]),
+      (["FETCH 0 bo", "FETCH 0 ann"], "REFUSED not-fetched", [roses, lilies, palms, no_room]),
+      (["FETCH 0", "FETCH 0 cy"], "REFUSED not-fetched", [roses, lilies, palms, no_room]),
+    )
     _ = send("office", fetches)
-    expect ask("ACK 3") == ["ACKED 3"]
-    expect ask("FETCH 0") == ["ITEMS 1", no_room]
+    expect ask("ACK 3") == [reply]
+    expect ask("FETCH 0") == ["ITEMS {left.size}"] + left
   })
 }
 
@@ -172,12 +176,14 @@ test "a fetch by name has pages of its own, however many of the others' items ar
   })
 }
 
-test "a later id doesn't acknowledge what lies past another fetch's full page" {
+test "a later id doesn't acknowledge an earlier fetch's full page, or what lies past it" {
   with_desks(() => {
     queue_orders("ann", 1, 300)
     _ = send("bo", ["NEW 1 ORDER 5 palms"])
     _ = send("office", [each("FETCH 0", "FETCH 0 ann"), "FETCH 0 bo"])
     expect ask("ACK 301") == ["ACKED 301"]
+    expect ask("FETCH 0") == anns_page(1, 256)
+    expect ask("ACK 256") == ["ACKED 256"]
     expect ask("FETCH 0") == anns_page(257, 44)
   })
 }

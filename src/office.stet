@@ -22,8 +22,9 @@ pub fn talk(edit connection: Connection, tokens: config.Tokens, wholesalers: [Te
   claim before orders.list_open(_, _, _) { connections.authenticate returned _ }
   claim before summary.summarize(_, _) { connections.authenticate returned _ }
 
-  // **The office can't acknowledge past an item that was fetched on this connection.**
-  claim before office_queue.acknowledge(_, _, seen) { was_all_fetched(seen) }
+  // **An acknowledgment is judged by the latest fetch on its own connection.**
+  claim before run(_, _, _, seen) { is_latest(seen) }
+  claim never uses office_queue.acknowledge except [run]
 
   connection.mark_idle()
   token =
@@ -43,16 +44,11 @@ pub fn talk(edit connection: Connection, tokens: config.Tokens, wholesalers: [Te
   }
 }
 
-spec fn was_all_fetched(shown: Shown) -> Bool {
-  (shown.everyone == 0 or was_fetched_last(:everyone, shown.everyone))
-    and every name, id in shown.by_name { was_fetched_last(:only(name), id) }
-}
-
-// Whether this is the id of the last item of some fetch so far with this scope.
-spec fn was_fetched_last(scope: Scope, id: Int) -> Bool {
-  any office_queue.fetch(_, asked) returned items {
-    asked == scope and items.last()?.id == some(id)
-  }
+spec fn is_latest(shown: Shown) -> Bool {
+  (wait_for_items never called and shown.ids.is_empty())
+    or (last wait_for_items(_, scope, _) returned items
+      and shown.scope == scope
+      and shown.ids == items.map(item => item.id))
 }
 
 fn run(
@@ -72,11 +68,6 @@ fn run(
     command is :open(asked, cursor) and name == asked and after == cursor
   }
 
-  claim shown.everyone == old shown.everyone or was_fetched_last(:everyone, shown.everyone)
-  claim every name, id in shown.by_name {
-    (old shown).by_name.get(name) == some(id) or was_fetched_last(:only(name), id)
-  }
-
   match command {
     :send(wholesaler, key, message) => {
       if not wholesalers.has(wholesaler) { fail Refusal.unknown_wholesaler }
@@ -89,7 +80,7 @@ fn run(
     :fetch(wait, scope) => {
       if scope is :only(name) and not wholesalers.has(name) { fail Refusal.unknown_wholesaler }
       items = wait_for_items(edit connection, scope, 1s * wait)
-      shown.add(scope, items)
+      shown = Shown(scope, items)
       "ITEMS {items.size}\n{items.map(item => item.line()).join("")}"
     }
     :acknowledge(id) => {
@@ -119,6 +110,10 @@ fn run(
 
 // The office's next command ends the wait, and so does a shutdown.
 fn wait_for_items(edit connection: Connection, scope: Scope, timeout: Duration) -> List<Item> {
+  claim if succeeds {
+    any office_queue.fetch(_, asked) returned found { asked == scope and found == result }
+  }
+
   deadline = Clock.monotonic() + timeout
   var may_wait = true
   loop {

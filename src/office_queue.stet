@@ -209,65 +209,77 @@ pub fn has_items_after(state: State, scope: Scope, last_id: Size) -> Bool {
 
 // ## Acknowledging
 
-// The highest id that one connection has fetched in each scope. A fetch leaves nothing out, so the
-// connection has seen each of that scope's items up to there that's still waiting.
-pub data Shown { everyone: Int = 0, by_name: Map<Text, Int> = Map() }
+// What a connection's latest fetch asked for, and the ids that it showed.
+pub data Shown { scope: Scope = :everyone, ids: List<Int> = [] }
 
-pub fn Shown.add(edit self, scope: Scope, items: [Item]) {
-  last = items.last() else return
-  match scope {
-    :everyone => @everyone = max(@everyone, last.id)
-    :only(name) => if last.id > @last_for(name) { @by_name[name] = last.id }
+pub fn Shown.new(scope: Scope, items: [Item]) -> Shown {
+  Shown { scope, ids: items.map(item => item.id) }
+}
+
+// Whether the ids are all the scope's, and leave out none of its earlier items that's waiting.
+spec fn Shown.is_whole(self, state: State) -> Bool {
+  every id in @ids {
+    @scope.has(state, id) and every earlier: Int {
+      if earlier <= id and state.is_waiting(earlier) and @scope.has(state, earlier) {
+        @ids.has(earlier)
+      }
+    }
   }
 }
 
-fn Shown.last_for(self, wholesaler: Text) -> Int { max(@everyone, @by_name.get(wholesaler) else 0) }
+// **A page is still whole when it's acknowledged,** since by then items can only have left the
+// queue, or joined it at the end. This is only for the proof, and never runs.
+pub fn page_stays_whole(before: State, after: State, scope: Scope) -> Shown {
+  proved require before.has_sound_queue() and before.has_sound_index()
+  proved require every id: Int {
+    if id <= before.queue.count_in(:all) { after.queue.row(id) == before.queue.row(id) }
+  }
 
-spec fn Shown.has(self, state: State, id: Int) -> Bool {
-  state.queue.row(id) is some(entry)
-    and (id <= @everyone or (@by_name.get(entry.wholesaler) is some(last_id) and id <= last_id))
+  proved require every name: Text {
+    after.acknowledged_for(name) >= before.acknowledged_for(name)
+  }
+
+  claim result.is_whole(after)
+
+  Shown(scope, fetch(before, scope))
 }
 
-// Acknowledges the items up to `id` that the caller has been shown. Taking any others would lose
-// orders that nobody had seen.
+// Acknowledges the items up to `id` that the caller's latest fetch showed. Taking any others would
+// lose orders that another desk is to fill.
 pub fn acknowledge(edit state: State, id: Size, shown: Shown) {
-  // An id is accepted if its item has been shown, or has already left the queue.
+  // An id is accepted if its item was shown, or has already left the queue.
   claim succeeds
     == (id <= (old state).acknowledged()
-      or shown.has(state, id)
+      or shown.ids.has(id)
       or (state.queue.row(id) is not none and not (old state).is_waiting(id)))
   claim if fails { identical(state, old state) }
 
-  // **What was shown up to that id leaves the queue, and nothing leaves it unseen.**
-  claim if succeeds {
+  // **What was shown up to that id leaves the queue, and nothing else does.**
+  claim if succeeds and shown.is_whole(old state) {
     every other: Int {
       state.is_waiting(other)
-        == ((old state).is_waiting(other) and not (other <= id and shown.has(state, other)))
+        == ((old state).is_waiting(other) and not (other <= id and shown.ids.has(other)))
     }
   }
 
   // Nor is anything acknowledged in advance.
   claim every name: Text {
-    state.acknowledged_for(name)
-      <= max((old state).acknowledged_for(name), min(id, shown.last_for(name)))
+    reached = state.acknowledged_for(name)
+    reached == (old state).acknowledged_for(name) or (reached <= id and shown.ids.has(reached))
   }
 
   claim state.acknowledged() >= (old state).acknowledged()
   claim every wholesaler: Text { are_alike_for(old state, state, wholesaler) }
 
   if id <= state.acknowledged() { return }
-  owner = state.queue.get(id)?.wholesaler else fail Refusal.not_fetched
-  if id > state.acknowledged_for(owner) and id > shown.last_for(owner) { fail Refusal.not_fetched }
+  if not shown.ids.has(id) {
+    owner = state.queue.get(id)?.wholesaler else fail Refusal.not_fetched
+    if id > state.acknowledged_for(owner) { fail Refusal.not_fetched }
+  }
 
-  for_all = min(id, shown.everyone)
-  if for_all > state.acknowledged() { state.set_acknowledged(for_all) }
-  for name, last_id in shown.by_name {
-    invariant every other: Text {
-      done = if _rest.has(other) { shown.everyone } else { shown.last_for(other) }
-      state.acknowledged_for(other) == max((old state).acknowledged_for(other), min(id, done))
-    }
-
-    own = min(id, last_id)
-    if own > state.acknowledged_for(name) { state.set_acknowledged_for(name, own) }
+  last = shown.ids.filter(it => it <= id).max() else return
+  match shown.scope {
+    :everyone => if last > state.acknowledged() { state.set_acknowledged(last) }
+    :only(name) => if last > state.acknowledged_for(name) { state.set_acknowledged_for(name, last) }
   }
 }
