@@ -118,6 +118,22 @@ test "an empty fetch counts as a connection's latest, and a refused one doesn't"
   })
 }
 
+test "a desk that reconnects is refused until it fetches, even if another has taken that item" {
+  with_desks(() => {
+    queue_four()
+    for desk in ["a", "b"] { log_in_office(desk) }
+    _ = send("a", ["FETCH 0"])
+    _ = send("b", ["FETCH 0 ann"])
+    expect send("b", ["ACK 4"]) == ["ACKED 4"]
+
+    log_in_office("c")
+    for id in [4, 0] { expect send("c", ["ACK {id}"]) == ["REFUSED not-fetched"] }
+    expect send("c", ["FETCH 0"]) == ["ITEMS 1", palms]
+    expect send("a", ["ACK 4"]) == ["ACKED 4"]
+    expect send("c", ["FETCH 0"]) == ["ITEMS 0"]
+  })
+}
+
 test "a fetch by name waits for an item of that wholesaler's" {
   with_desks(() => {
     expect ask("FETCH 30 bo") == []
