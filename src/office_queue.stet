@@ -247,11 +247,8 @@ pub fn page_stays_whole(before: State, after: State, scope: Scope) -> Shown {
 // Acknowledges the items up to `id` that the caller's latest fetch showed. Taking any others would
 // lose orders that another desk is to fill.
 pub fn acknowledge(edit state: State, id: Size, shown: Shown) {
-  // An id is accepted if its item was shown, or has already left the queue.
-  claim succeeds
-    == (id <= (old state).acknowledged()
-      or shown.ids.has(id)
-      or (state.queue.row(id) is not none and not (old state).is_waiting(id)))
+  // **An id is accepted exactly when it was shown,** whether or not its item is still waiting.
+  claim succeeds == shown.ids.has(id)
   claim if fails { identical(state, old state) }
 
   // **What was shown up to that id leaves the queue, and nothing else does.**

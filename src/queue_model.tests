@@ -18,6 +18,7 @@ type Step =
   | take_page(Desk, Who?)
   | glance_and_take(Desk, glanced: Who?, taken: Who?)
   | reconnect(Desk)
+  | reconnect_and_repeat(Desk)
   | power_fails
 
 type Steps = List<Step> where it.size <= 25
@@ -57,7 +58,7 @@ fn Model.acknowledge(edit self, desk: Desk, slip: Slip) {
   id = max(@last_shown[Int(desk)] + slip, 0)
   reply = send(desk.name, ["ACK {id}"])
   page = @pages[Int(desk)]
-  if id == 0 or page.has(id) or @items.get(id - 1)?.is_taken == true {
+  if page.has(id) {
     expect reply == ["ACKED {id}"]
     for shown in page {
       if shown <= id { @items[shown - 1].is_taken = true }
@@ -86,6 +87,10 @@ fn Model.play(edit self, step: Step) {
       @play(:take_page(desk, taken))
     }
     :reconnect(desk) => @reconnect(desk)
+    :reconnect_and_repeat(desk) => {
+      @reconnect(desk)
+      @acknowledge(desk, 0)
+    }
     :power_fails => {
       power_loss()
       start([])
