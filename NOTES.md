@@ -34,7 +34,6 @@ None.
 - In a journal from before receipts, an order's first confirmation is its answer, and nothing is received until its wholesaler next logs in. Any later confirmations are still resent.
 - A name that has several tokens has one line in `SESSIONS`.
 - The office has one queue, so two of its connections that fetch alike are shown the same items. Fetching by name doesn't hide an item from other desks.
-- An `ACK` of an item that has already left the queue gets `ACKED` on any connection, so it can be sent again after a lost reply. It still takes any earlier items that its connection's latest fetch showed.
 - The next command on a connection cuts a `FETCH`'s wait short. Another wholesaler's item or another desk's `ACK` doesn't.
 - When the disk is full, the office can still fetch and acknowledge, for as long as the store's reserve lasts.
 - A refused token's message names the setting and the rule, and shows nothing of the setting's value. A token with an ASCII control character is refused too.

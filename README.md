@@ -125,7 +125,9 @@ Every number below the server's `in` is safely on disk, so a wholesaler can forg
 | `SESSIONS` | `SESSIONS n`, and then a line for each name that has a token, in byte order, as `wholesaler connection unanswered unreceived missing held` |
 | `LOGOUT` | `BYE logout` |
 
-One connection may use both forms of `FETCH`, and its `ACK` only covers the latest. So a desk can glance at the whole queue, and then fetch and acknowledge Ann's items without taking Bo's. A fetch that gets `ITEMS 0` counts as the latest, and a refused one doesn't. An `ACK` is refused unless that fetch showed its id, or its item has already left the queue.
+One connection may use both forms of `FETCH`, and its `ACK` only covers the latest. So a desk can glance at the whole queue, and then fetch and acknowledge Ann's items without taking Bo's. A fetch that gets `ITEMS 0` counts as the latest, and a refused one doesn't. An `ACK` is accepted exactly when that fetch showed its id, even if the item has left the queue since. Any other id, 0 included, gets `REFUSED not-fetched`.
+
+**After you reconnect, fetch again.** A new connection can't repeat an `ACK` whose reply was lost. If that `ACK` never arrived, its items are shown again, so recognize the ones that you've already handled by their ids.
 
 The office's confirmation or decline of an order is its *answer*, and is final. A wholesaler's aren't checked, and answer none of its own orders. An order is *open* from when it's queued until its wholesaler gives a receipt for its answer, whether or not the office has acknowledged it. `OPEN` and `SESSIONS` change nothing, don't wait and don't count as a fetch. In `SESSIONS`:
 - `connection` is `online` while the connection of its latest login is open, as far as the server knows, and otherwise `offline`. A dead line can look open until it has been silent for 60 seconds.
@@ -133,7 +135,7 @@ The office's confirmation or decline of an order is its *answer*, and is final. 
 - `missing` counts its used numbers that haven't arrived, as a message or in a gap.
 - `held` counts its messages that are waiting for a lower number.
 
-A command that gets `REFUSED` has changed nothing. The reasons are `unknown-wholesaler`, `key-reused` (for a different message), `no-such-order` (to confirm or decline), `already-answered n` (by message n, under another key), `not-fetched` (on this connection) and `out-of-numbers`.
+A command that gets `REFUSED` has changed nothing. The reasons are `unknown-wholesaler`, `key-reused` (for a different message), `no-such-order` (to confirm or decline), `already-answered n` (by message n, under another key), `not-fetched` (by this connection's latest fetch) and `out-of-numbers`.
 
 ### How a connection ends
 The server sends `BYE` and a reason. The session's numbers are kept, and the wholesaler may log in again at once.
@@ -179,7 +181,7 @@ These hold of what the server decides.
 - **Resending.** A resend accounts for each number that was asked for, once and in order, marks its messages as repeats, and comes before anything new. New messages follow one another with no number left out or used again. A gap covers only expired offers, and never an order, a confirmation or a decline. Each message is the one journaled under its number, and isn't an expired offer. It's only tested that a connection starts from the number in its `WELCOME`, acts on each `RESEND`, goes on until all is sent, and judges offers by the current time.
 - **The office's messages.** A `SEND` with a new key takes the session's next number, unless the numbers have run out, or it answers an order that isn't queued or already has an answer. `already-answered` gives that answer's number. A `SEND` with a used key changes nothing, and gets the earlier number if its message is the same.
 - **Fetching.** A fetch finds the oldest unacknowledged items, either everyone's or just the named wholesaler's, up to 256, in order and with none left out. Each has its own wholesaler's message, and the same id either way. Waiting for items is only tested.
-- **Acknowledging.** Only an `ACK` takes items from the queue. One that's accepted takes every item up to its id that its connection's latest fetch found, and no other, whatever has been queued or acknowledged since that fetch.
+- **Acknowledging.** Only an `ACK` takes items from the queue. It's accepted exactly when its connection's latest fetch found its id. It then takes every item up to that id that the fetch found, and no other, whatever has been queued or acknowledged since.
 - **Listing orders.** `OPEN` finds just the queued orders above its number whose answers haven't been received, lowest first, up to 256 and with none left out. Each has the details that were sent, and the state that its first answer gives it. The counts in `SESSIONS` are only tested, against a model, and so is who's online.
 - **Keeping wholesalers apart.** A wholesaler's connection only acts under the name that its token was found to have, and never changes another's session or journal. Its logins, heartbeats, messages, gaps and resends are decided alike, whatever the others have traded. Only a connection that has logged in as the office can fetch, acknowledge, `SEND`, or list orders or sessions. Checking a token is only tested, and so is that a wholesaler's token doesn't work at the office's port. How long an answer takes isn't hidden, and nor is a full disk or port.
 

@@ -66,8 +66,7 @@ test "a desk's acknowledgment leaves the items that it wasn't shown, even if it'
     kill()
     start([])
     log_in_office()
-    expect ask("ACK 4") == ["ACKED 4"]
-    expect ask("ACK 3") == ["REFUSED not-fetched"]
+    for id in [4, 3] { expect ask("ACK {id}") == ["REFUSED not-fetched"] }
     expect ask("FETCH 0 ann") == ["ITEMS 0"]
     for command in ["FETCH 0 bo", "FETCH 0"] { expect ask(command) == ["ITEMS 1", palms] }
   })
@@ -164,7 +163,7 @@ test "other desks' work neither shortens nor lengthens a wait, and the next comm
     expect send("desk", []) == ["ITEMS 0"]
 
     expect send("desk", ["FETCH 60 ann"]) == []
-    expect send("desk", ["ACK 0"]) == ["ITEMS 0", "ACKED 0"]
+    expect send("desk", ["ACK 0"]) == ["ITEMS 0", "REFUSED not-fetched"]
   })
 }
 

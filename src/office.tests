@@ -69,7 +69,7 @@ test "an item is shown until it's acknowledged, through a power failure" {
     power_loss()
     start([])
     log_in_office()
-    expect ask("ACK 1") == ["ACKED 1"]
+    expect ask("ACK 1") == ["REFUSED not-fetched"]
     expect ask("FETCH 0") == ["ITEMS 1", items[2]]
   })
 }

@@ -262,21 +262,15 @@ pub fn acknowledge(edit state: State, id: Size, shown: Shown) {
   // Nor is anything acknowledged in advance.
   claim every name: Text {
     reached = state.acknowledged_for(name)
-    reached == (old state).acknowledged_for(name) or (reached <= id and shown.ids.has(reached))
+    reached == (old state).acknowledged_for(name) or (reached == id and shown.ids.has(id))
   }
 
   claim state.acknowledged() >= (old state).acknowledged()
   claim every wholesaler: Text { are_alike_for(old state, state, wholesaler) }
 
-  if id <= state.acknowledged() { return }
-  if not shown.ids.has(id) {
-    owner = state.queue.get(id)?.wholesaler else fail Refusal.not_fetched
-    if id > state.acknowledged_for(owner) { fail Refusal.not_fetched }
-  }
-
-  last = shown.ids.filter(it => it <= id).max() else return
+  if not shown.ids.has(id) { fail Refusal.not_fetched }
   match shown.scope {
-    :everyone => if last > state.acknowledged() { state.set_acknowledged(last) }
-    :only(name) => if last > state.acknowledged_for(name) { state.set_acknowledged_for(name, last) }
+    :everyone => if id > state.acknowledged() { state.set_acknowledged(id) }
+    :only(name) => if id > state.acknowledged_for(name) { state.set_acknowledged_for(name, id) }
   }
 }
