@@ -1,7 +1,7 @@
 // Desks that each fetch one wholesaler's items.
 import tasks
 import server/scenarios { kill, start, wait }
-import ./scenes { ask, log_in, log_in_office, send, token, with_server }
+import ./scenes { ask, log_in, log_in_office, queue_four, send, token, with_server }
 
 with scenarios
 
@@ -18,12 +18,6 @@ fn with_desks(scene: fn()) {
     log_in_office()
     scene()
   })
-}
-
-fn queue_four() {
-  _ = send("ann", ["NEW 1 ORDER 400 roses", "NEW 2 ORDER 60 lilies"])
-  _ = send("bo", ["NEW 1 ORDER 5 palms"])
-  _ = send("ann", ["NEW 3 DECLINE 7 no room"])
 }
 
 fn queue_orders(name: Str, first: Int, count: Size) {

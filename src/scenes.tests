@@ -51,6 +51,13 @@ pub fn post(wholesaler: Str, message: Str) {
   expect reply[0].starts_with("SENT ")
 }
 
+// Ann and Bo, who are logged in, queue ids 1 to 4.
+pub fn queue_four() {
+  _ = send("ann", ["NEW 1 ORDER 400 roses", "NEW 2 ORDER 60 lilies"])
+  _ = send("bo", ["NEW 1 ORDER 5 palms"])
+  _ = send("ann", ["NEW 3 DECLINE 7 no room"])
+}
+
 // The items that the office is shown.
 pub fn queued() -> List<Text> { copy send("office", ["FETCH 0"])[1..] }
 
