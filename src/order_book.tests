@@ -29,6 +29,7 @@ data Book {
   arrived: Map<Int, Kind> = Map(),
   answers: Map<Int, Answer> = Map(),
   sent: Int = 0,
+  numbered_offline: List<Int> = [],  // Since the last login that was accepted.
 }
 
 // Each wholesaler announces all of its numbers as it first logs in.
@@ -42,11 +43,18 @@ fn Book.has_order(self, number: Int) -> Bool {
 
 fn Book.give_numbers(edit self, next_in: Int, is_login: Bool) {
   reply = if is_login { log_in(@name, 6, next_in) } else { send(@name, ["HEARTBEAT 6 {next_in}"]) }
-  @is_online = next_in <= @sent + 1
-  expect reply.has("BYE too-high {@sent + 1}") == not @is_online
+  limit = @numbered_offline.first() else (@sent + 1)
+  @is_online = next_in <= limit
+  expect reply.has("BYE too-high {limit}") == not @is_online
+  if @is_online { @numbered_offline.clear() }
   for _, edit answer in @answers {
     if @is_online and next_in > answer.number { answer.is_received = true }
   }
+}
+
+fn Book.take_number(edit self) {
+  @sent += 1
+  if not @is_online { @numbered_offline.push(@sent) }
 }
 
 fn Book.answer(edit self, order: Int, confirms: Bool) {
@@ -57,7 +65,7 @@ fn Book.answer(edit self, order: Int, confirms: Bool) {
   } else if @answers.get(order) is some(first) {
     expect reply == ["REFUSED already-answered {first.number}"]
   } else {
-    @sent += 1
+    @take_number()
     expect reply == ["SENT {@sent}"]
     @answers[order] = Answer { number: @sent, standing }
   }
@@ -83,7 +91,7 @@ fn Book.play(edit self, action: Action) {
     :answer(order, confirms) => @answer(order, confirms)
     :office_orders => {
       expect ask("SEND {@name} {@sent} ORDER buckets") == ["SENT {@sent + 1}"]
-      @sent += 1
+      @take_number()
     }
     :heartbeat(next_in) => @give_numbers(next_in, is_login: false)
     :login(next_in) => @give_numbers(next_in, is_login: true)
@@ -113,6 +121,7 @@ fn Book.expect_shown(self) {
 
 test "after any steps, the office is shown just the orders that are open" (
   queued: Few,
+  start_offline: Bool,
   steps: Steps,
 ) {
   with_server(() => {
@@ -120,6 +129,7 @@ test "after any steps, the office is shown just the orders that are open" (
     var books = Who.all.map(who => Book { name: who.name })
     for edit book in books {
       for number in 1..=queued { book.play(:arrives(number, :order)) }
+      if start_offline { book.play(:disconnect) }
     }
 
     for (who, action) in steps {
