@@ -20,6 +20,7 @@ None.
 14. A queued order is listed and counted as open until its wholesaler has said that it has the answer, and once closed it stays closed.
 15. A fetch for one wholesaler shows only that wholesaler's items, oldest first, with none left out before the page is full.
 16. An item has the same id, whichever way it's fetched.
+17. A wholesaler whose `in` counts only what this journal has really sent it is never refused as too high, even after a crash, or when a `SEND` races its login.
 
 ## Other rules
 - An offer has expired from the very moment that it names, by the server's clock as each page of 256 numbers is sent. Its time is passed on in UTC.
@@ -29,6 +30,7 @@ None.
 - The server finishes its resends, in the order that they were asked for, before it sends anything new.
 - A login that's refused leaves the wholesaler's open connection alone.
 - A heartbeat with nothing new in either number needs no write. When the disk is full, one that announces a new `out` gets `BYE down`, and any other is answered, though its receipt may be dropped. If a receipt can't be saved for any other reason, its heartbeat gets `BYE down`. A limit on the size of the journal's file counts as a full disk.
+- A wholesaler is `offline` until its login is on disk. A message that's numbered in that moment counts as unsent until the new connection is about to send it, which takes one more write.
 - A receipt counts whole or not at all, however many answers it covers.
 - A session that was journaled before announcements were saved has announced nothing, and keeps whatever numbers have arrived.
 - In a journal from before receipts, an order's first confirmation is its answer, and nothing is received until its wholesaler next logs in. Any later confirmations are still resent.

@@ -17,6 +17,8 @@ The first start on a journal from before receipts reads it through before it lis
 
 The first start on a journal from before `FETCH` took a name also goes through its unacknowledged items, at about 5 seconds for each million. That too needs room on the disk, is finished by the next start if it's cut short, and calls for a backup first.
 
+A journal from before logins were checked for unsent messages opens as it is. An older build then refuses it, so take a backup before that upgrade too.
+
 ## An example
 Ann's connection dropped. Her first order was lost, and meanwhile the office (port 7001) has sent her two messages. `>` marks what a client sends.
 
@@ -110,6 +112,8 @@ No single line may move the first unused number up by more than 1,000,000, wheth
 
 **Your heartbeats are receipts.** Once a login or a heartbeat is accepted, the office is told that you have every confirmation and decline below its `in`. So only count a message in `in` once you've safely kept it, and send a heartbeat soon after an answer comes. A lower `in` is still accepted later, and takes no receipt back. A receipt is on disk before its line is answered, except that on a full disk a heartbeat with no new `out` is answered anyway, and its receipt may be dropped until the next one. A line that closes very many orders is answered later, by about a second for each 50,000.
 
+The server can only catch one kind of false receipt. If message n is the first that was numbered while you were `offline`, since your last accepted login, then a login with an `in` above n gets `BYE too-high n` and changes nothing, even after a restart. Log in with an `in` of n at most, and ask for the rest. For any other message that has been numbered, a receipt is just your word. That includes one that was numbered while a dead line still looked open, before your last accepted login, or by an older build.
+
 Every number below the server's `in` is safely on disk, so a wholesaler can forget those messages. The server holds a message that comes early, and asks for the numbers before it. A wholesaler may write about 8 MB without reading. Beyond that, it has to read as it writes.
 
 ### The office
@@ -143,7 +147,7 @@ The server sends `BYE` and a reason. The session's numbers are kept, and the who
 | Reason | Meaning |
 |-|-|
 | `too-low n` | A `NEW` had a number that has arrived, or a login or a heartbeat had an `out` below the first unused number, which is n |
-| `too-high n` | The wholesaler spoke of a number that the server hasn't sent. Its next is n |
+| `too-high n` | The wholesaler spoke of a number that the server hasn't sent. n is the server's next number, or at a login, the first that it gave out while the wholesaler was offline |
 | `jumped n` | The line would have moved the first unused number, n, up by more than 1,000,000, and has changed nothing. `too-low` and `too-high` come before this, and `too-far-ahead` after it |
 | `conflict n` | Repeat n differs from the original, or is an order, confirmation or decline that a gap had skipped |
 | `too-far-ahead` | The session has 10,000 early messages or 1,000 holes. Log in again, and fill the holes in order |
@@ -170,16 +174,17 @@ These hold after every change, including any kind that's added later.
 - **Each wholesaler's items.** Every unacknowledged item is filed under its own wholesaler's name, and no other.
 - **Sent messages.** The journal has a message for every number that the server has given out, and for no other.
 - **One answer.** The office never gives an order a second answer.
-- **Open orders.** A receipt never goes back, so a closed order stays closed. Nor does it cover a number that the server hasn't given out. It's the wholesaler's word, and isn't checked against what was delivered.
+- **Open orders.** A receipt never goes back, so a closed order stays closed. Nor does it cover a number that the server hasn't given out, or one that's remembered as unsent. Beyond that it's the wholesaler's word, and isn't checked against what was delivered.
+- **Too high.** An `in` that isn't too high for a session never becomes so.
 
 These hold of what the server decides.
 - **Receiving.** Of the messages and gaps that are read together, all count up to the first that's refused, and the rest add nothing. An order, confirmation or decline that's accepted is in the journal as it was sent. A message is refused as too low exactly when its number has arrived and it has no repeat mark. The only other refusals are of a repeat that conflicts, of a jump, and of something early when the session is at a limit. Closing the connection is only tested.
-- **Comparing numbers.** A login's or a heartbeat's numbers pass exactly when its `out` is above all its used numbers and doesn't jump, and its `in` isn't above the server's next number. One that's accepted makes its `out` the first unused number, and raises the receipt to its `in` if that's higher. It changes no other number, and one that's refused changes nothing. No message, gap or `SEND` moves a receipt. A heartbeat isn't answered until it has passed. Its receipt is only dropped if saving fails, and it's only tested that this takes a full disk.
+- **Comparing numbers.** A login's or a heartbeat's numbers pass exactly when its `out` is above all its used numbers and doesn't jump, and its `in` isn't above the server's next number or its first unsent one. One that's accepted makes its `out` the first unused number, and raises the receipt to its `in` if that's higher. A login also forgets what was unsent. It changes no other number, and one that's refused changes nothing. No message, gap or `SEND` moves a receipt. A heartbeat isn't answered until it has passed. Its receipt is only dropped if saving fails, and it's only tested that this takes a full disk.
 - **Takeovers.** A connection's messages, gaps and heartbeats only change the session while its login is the latest. Ending the connection that was replaced is only tested.
 - **Jumps.** No login, heartbeat, message or gap moves the first unused number up by more than 1,000,000. Only a line that would do so is refused as a jump.
 - **Missing ranges.** The ranges that the server finds missing hold exactly the numbers that haven't arrived. Where it looks for them, and when it asks, are only tested.
-- **Resending.** A resend accounts for each number that was asked for, once and in order, marks its messages as repeats, and comes before anything new. New messages follow one another with no number left out or used again. A gap covers only expired offers, and never an order, a confirmation or a decline. Each message is the one journaled under its number, and isn't an expired offer. It's only tested that a connection starts from the number in its `WELCOME`, acts on each `RESEND`, goes on until all is sent, and judges offers by the current time.
-- **The office's messages.** A `SEND` with a new key takes the session's next number, unless the numbers have run out, or it answers an order that isn't queued or already has an answer. `already-answered` gives that answer's number. A `SEND` with a used key changes nothing, and gets the earlier number if its message is the same.
+- **Resending.** A resend accounts for each number that was asked for, once and in order, marks its messages as repeats, and comes before anything new. New messages follow one another with no number left out or used again, and none goes out while it's remembered as unsent. A gap covers only expired offers, and never an order, a confirmation or a decline. Each message is the one journaled under its number, and isn't an expired offer. It's only tested that a connection starts from the number in its `WELCOME`, acts on each `RESEND`, goes on until all is sent, and judges offers by the current time.
+- **The office's messages.** A `SEND` with a new key takes the session's next number, unless the numbers have run out, or it answers an order that isn't queued or already has an answer. `already-answered` gives that answer's number. A `SEND` with a used key changes nothing, and gets the earlier number if its message is the same. The first that's numbered while its wholesaler is offline is remembered as unsent. Telling who's offline is only tested.
 - **Fetching.** A fetch finds the oldest unacknowledged items, either everyone's or just the named wholesaler's, up to 256, in order and with none left out. Each has its own wholesaler's message, and the same id either way. Waiting for items is only tested.
 - **Acknowledging.** Only an `ACK` takes items from the queue. It's accepted exactly when its connection's latest fetch found its id. It then takes every item up to that id that the fetch found, and no other, whatever has been queued or acknowledged since.
 - **Listing orders.** `OPEN` finds just the queued orders above its number whose answers haven't been received, lowest first, up to 256 and with none left out. Each has the details that were sent, and the state that its first answer gives it. The counts in `SESSIONS` are only tested, against a model, and so is who's online.

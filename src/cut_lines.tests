@@ -86,7 +86,7 @@ test "a cut SEND uses neither a number nor its key" {
     expect send_text("office", "SEND ann a ORDER 2 trolleys\nSEND ann b ORDER 30") == ["SENT 1"]
     interrupt("office", each(Interruption.all))
 
-    expect log_in("ann", 1, 2) == ["WELCOME 2 1"]
+    expect log_in("ann", 1, 1) == ["WELCOME 2 1"]
     log_in_office()
     expect send("office", ["SEND ann b ORDER 300 buckets"]) == ["SENT 2"]
     expect send("ann", []) == ["NEW 2 ORDER 300 buckets"]

@@ -298,6 +298,7 @@ spec fn only_adds(before: State, after: State, wholesaler: Text) -> Bool {
     and identical(after.sent_keys, before.sent_keys)
     and identical(after.answers, before.answers)
     and after.session(wholesaler).next_out == before.session(wholesaler).next_out
+    and after.session(wholesaler).first_unsent == before.session(wholesaler).first_unsent
 }
 
 spec fn keeps_queue(before: State, after: State) -> Bool {

@@ -57,6 +57,15 @@ pub fn announcements_agree(edit a: State, edit b: State, ticket: Ticket, theirs:
     == answer(() => login.announce(edit b, ticket, theirs))
 }
 
+// **Unsent messages are released alike.**
+pub fn releases_agree(edit a: State, edit b: State, ticket: Ticket) -> Bool fails nothing {
+  proved require are_alike_for(a, b, ticket.wholesaler)
+  claim result and are_alike_for(a, b, ticket.wholesaler)
+
+  answer(() => login.release_unsent(edit a, ticket))
+    == answer(() => login.release_unsent(edit b, ticket))
+}
+
 // **A message or a gap is accepted or refused alike.**
 pub fn frames_agree(edit a: State, edit b: State, wholesaler: Text, frame: Frame) -> Bool
     fails nothing {

@@ -31,11 +31,16 @@ pub fn Ticket.session(self, state: State) -> Session {
 // Whether the wholesaler is past every number that it has used, though not too far past, and has
 // seen no unsent one.
 spec fn is_possible(theirs: Position, session: Session) -> Bool {
-  theirs.next_in <= session.next_out
+  not counts_unsent(theirs, session)
     and session.is_in_reach(theirs.next_out)
     and every number: Number {
       if session.has_used(number) { number < theirs.next_out }
     }
+}
+
+spec fn counts_unsent(theirs: Position, session: Session) -> Bool {
+  theirs.next_in > session.next_out
+    or (session.first_unsent is some(unsent) and theirs.next_in > unsent)
 }
 
 spec fn rules_out_lower(session: Session, accepted: Position) -> Bool {
@@ -57,14 +62,15 @@ pub fn compare(session: Session, theirs: Position) {
 
   // The number in a refusal is one that it's safe to go on from.
   claim if fails :too_low(unused) { unused == session.first_unused() }
+  claim if fails :too_high(next) { next == (session.first_unsent else session.next_out) }
   claim if fails :jumped(unused) { unused == session.first_unused() }
 
   // A jump is only reported if the numbers are neither too low nor too high.
   claim (fails :jumped(_))
-    == (not session.is_in_reach(theirs.next_out) and theirs.next_in <= session.next_out)
+    == (not session.is_in_reach(theirs.next_out) and not counts_unsent(theirs, session))
 
   if theirs.next_out < session.first_unused() { fail Ending.too_low(session.first_unused()) }
-  if theirs.next_in > session.next_out { fail Ending.too_high(session.next_out) }
+  if theirs.next_in > session.max_in() { fail Ending.too_high(session.max_in()) }
   session.refuse_jump(theirs.next_out)
 }
 
@@ -95,6 +101,7 @@ pub fn log_in(edit state: State, wholesaler: Str, theirs: Position) -> (Ticket, 
         logins: result.1.logins,
         announced: theirs.next_out,
         receipt: result.1.receipt,
+        first_unsent: none,
       }
       and result.1.logins > was.logins
       and result.0.wholesaler == wholesaler
@@ -106,6 +113,7 @@ pub fn log_in(edit state: State, wholesaler: Str, theirs: Position) -> (Ticket, 
   var session = state.session(wholesaler)
   compare(session, theirs)
   session.logins += 1
+  session.first_unsent = none
   take_position(edit session, theirs)
   state.sessions.put(wholesaler, session)
   (Ticket { wholesaler, login: session.logins }, session)
@@ -138,6 +146,23 @@ pub fn announce(edit state: State, ticket: Ticket, theirs: Position) -> Session 
   var session = ticket.session(state)
   compare(session, theirs)
   take_position(edit session, theirs)
+  state.sessions.put(ticket.wholesaler, session)
+  session
+}
+
+// Lets a connection carry messages that were numbered as it was logging in, when the office still
+// took its wholesaler to be offline. Returns the session as it then is.
+pub fn release_unsent(edit state: State, ticket: Ticket) -> Session {
+  claim succeeds == ticket.is_current(old state)
+  claim if succeeds {
+    result == state.session(ticket.wholesaler)
+      and result == Session { ..(old state).session(ticket.wholesaler), first_unsent: none }
+  }
+
+  claim only_affects(old state, state, ticket.wholesaler)
+
+  var session = ticket.session(state)
+  session.first_unsent = none
   state.sessions.put(ticket.wholesaler, session)
   session
 }

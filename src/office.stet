@@ -18,7 +18,7 @@ pub fn talk(edit connection: Connection, tokens: config.Tokens, wholesalers: [Te
   // **Nothing is fetched, acknowledged, posted or listed until the token has been accepted.**
   claim before office_queue.fetch(_, _) { connections.authenticate returned _ }
   claim before office_queue.acknowledge(_, _, _) { connections.authenticate returned _ }
-  claim before outgoing.post(_, _, _, _) { connections.authenticate returned _ }
+  claim before outgoing.post(_, _, _, _, _) { connections.authenticate returned _ }
   claim before orders.list_open(_, _, _) { connections.authenticate returned _ }
   claim before summary.summarize(_, _) { connections.authenticate returned _ }
 
@@ -63,7 +63,7 @@ fn run(
     command == :acknowledge(id) and identical(seen, old shown)
   }
 
-  claim before outgoing.post(_, name, key, message) { command == :send(name, key, message) }
+  claim before outgoing.post(_, name, key, message, _) { command == :send(name, key, message) }
   claim before orders.list_open(_, name, after) {
     command is :open(asked, cursor) and name == asked and after == cursor
   }
@@ -71,8 +71,9 @@ fn run(
   match command {
     :send(wholesaler, key, message) => {
       if not wholesalers.has(wholesaler) { fail Refusal.unknown_wholesaler }
+      is_online = Presence.is_online(wholesaler)
       number = database.change(rules.no_caller(), (state, _) => {
-        outgoing.post(edit state, wholesaler, key, message)
+        outgoing.post(edit state, wholesaler, key, message, is_online)
       })
 
       "SENT {number}\n"

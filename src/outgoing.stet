@@ -1,5 +1,5 @@
-// Numbering and journaling the messages that the office sends. That doesn't depend on whether the
-// wholesaler is connected.
+// Numbering and journaling the messages that the office sends. A wholesaler that's offline asks
+// for them after its next login.
 import ./isolation { only_affects }
 import ./messages { Message, Number }
 import ./orders
@@ -10,7 +10,13 @@ import ./state { Session, State }
 pub type SendKey = Text where 1 <= it.size <= 64
 
 // Returns the message's number, which is the one that it got before if this is a retry.
-pub fn post(edit state: State, wholesaler: Str, key: SendKey, message: Message) -> Number {
+pub fn post(
+  edit state: State,
+  wholesaler: Str,
+  key: SendKey,
+  message: Message,
+  is_online: Bool,
+) -> Number {
   spec next_out = (old state).session(wholesaler).next_out
   spec keyed = (old state).sent_keys.row((wholesaler, key))
 
@@ -45,10 +51,20 @@ pub fn post(edit state: State, wholesaler: Str, key: SendKey, message: Message) 
   // **A new message takes the next number,** and uses up no other.
   claim if keyed is none and succeeds {
     result == next_out
-      and state.session(wholesaler)
-        == Session { ..(old state).session(wholesaler), next_out: result + 1 }
+      and state.session(wholesaler) == Session {
+        ..(old state).session(wholesaler),
+        next_out: result + 1,
+        first_unsent: state.session(wholesaler).first_unsent,
+      }
       and state.sessions.differs_only_at((old state).sessions, wholesaler)
       and state.sent.differs_only_at((old state).sent, (wholesaler, result))
+  }
+
+  // **The first that's numbered while its wholesaler is offline is remembered as unsent.**
+  claim if keyed is none and succeeds {
+    earlier = (old state).session(wholesaler).first_unsent
+    state.session(wholesaler).first_unsent
+      == if earlier is none and not is_online { some(result) } else { earlier }
   }
 
   // **A retry never sends a message twice.**
@@ -73,6 +89,7 @@ pub fn post(edit state: State, wholesaler: Str, key: SendKey, message: Message) 
   var session = state.session(wholesaler)
   number = Number.of(session.next_out) else fail Refusal.out_of_numbers
   session.next_out = number + 1
+  if not is_online and session.first_unsent is none { session.first_unsent = number }
   state.sessions.put(wholesaler, session)
   state.sent.insert((wholesaler, number), message)
   state.sent_keys.insert((wholesaler, key), number)

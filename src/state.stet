@@ -16,7 +16,13 @@ pub data Session {
   held: Size = 0,  // How many messages have come early, and are waiting for a lower number.
   announced: NextNumber = 1,  // The `out` that was last saved from a login or a heartbeat.
   receipt: NextNumber = 1,  // The highest `in` that has been saved. Lower answers are received.
-}
+  // The first message that was numbered while the wholesaler was offline, since its last login. No
+  // connection has carried that one, or any after it.
+  first_unsent: Number? = none,
+} where (first_unsent else 0) < next_out
+
+// The highest `in` that could be true.
+pub fn Session.max_in(self) -> NextNumber { @first_unsent else @next_out }
 
 // Whether one of the wholesaler's numbers has arrived, or is below an `out` that it has announced.
 pub spec fn Session.has_used(self, number: Int) -> Bool {
@@ -118,14 +124,21 @@ pub State is saved_state.Stored {
     tx.guard_rule("a session's numbers never go back", numbers_rise)
 
     receipts_hold = after.sessions.all_changes(before.sessions, (wholesaler, _, _) => {
-      was = before.session(wholesaler).receipt
-      session = after.session(wholesaler)
-      session.receipt == was or was < session.receipt <= session.next_out
+      was = before.session(wholesaler)
+      receipt = after.session(wholesaler).receipt
+      receipt == was.receipt or was.receipt < receipt <= was.max_in()
     })
 
     kept_receipts_hold =
       tx.keeps_rule("a receipt only moves forward, over what's been sent", receipts_hold)
     proved require kept_receipts_hold
+
+    sent_stay_sent = after.sessions.all_changes(before.sessions, (wholesaler, _, _) => {
+      after.session(wholesaler).max_in() >= before.session(wholesaler).max_in()
+    })
+
+    kept_sent_stay_sent = tx.keeps_rule("an `in` never becomes too high", sent_stay_sent)
+    proved require kept_sent_stay_sent
 
     used_stay_used = after.sessions.all_changes(before.sessions, (wholesaler, _, _) => {
       after.session(wholesaler).first_unused() >= before.session(wholesaler).first_unused()

@@ -87,6 +87,12 @@ test "a receipt can't be taken back, or cover what hasn't been sent" {
   expect was_allowed == (2 <= receipt <= 3)
 }
 
+test "a message that may have been sent can't be called unsent later" {
+  expect not is_allowed(state => {
+    _ = state.sessions.update("ann", session => session.first_unsent = 2)
+  })
+}
+
 test "an announcement can't be taken back" {
   expect is_allowed(state => state.set_announced(9))
   expect not is_allowed(state => state.set_announced(7))

@@ -14,7 +14,7 @@ test "each batch of a sweep takes only closed orders, and the office is shown th
 
     // The last order is answered first, and the first not at all.
     for number in reverse 2..count + 1 {
-      _ = outgoing.post(edit state, wholesaler, "{number}", :decline(number, "no"))
+      _ = outgoing.post(edit state, wholesaler, "{number}", :decline(number, "no"), is_online: true)
     }
   }
 

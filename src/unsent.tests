@@ -1,5 +1,6 @@
 // A wholesaler can't give a receipt for a message that was numbered while it was offline.
-import server/scenarios { close, kill, start }
+import tasks
+import server/scenarios { close, kill, power_loss, set_disk_fault, start, wait }
 import ./scenes { ask, log_in, log_in_office, queue_four, send, with_server }
 
 with scenarios
@@ -52,5 +53,55 @@ test "after a crash, a login may count what was sent before it, but not what was
     expect log_in("ann", 4, 3) == ["BYE too-high 2", "(closed)"]
     expect log_in("ann", 4, 2) == ["WELCOME 3 4"]
     expect ask("OPEN ann 0") == ["ORDERS 1", "2 unanswered ORDER 60 lilies"]
+  })
+}
+
+test "a retry or a refusal while the wholesaler is offline numbers nothing" {
+  with_orders(() => {
+    _ = log_in("ann", 4, 1)
+    expect ask("SEND ann k1 CONFIRM 1 yes") == ["SENT 1"]
+    close("ann")
+    expect ask("SEND ann k1 CONFIRM 1 yes") == ["SENT 1"]
+    expect ask("SEND ann k2 DECLINE 1 no") == ["REFUSED already-answered 1"]
+    expect log_in("ann", 4, 2) == ["WELCOME 2 4"]
+  })
+}
+
+test "a message that's numbered while a login is being saved can be counted once it's read" {
+  with_orders(() => {
+    set_disk_fault(:slow(3s))
+    expect log_in("ann", 4, 1) == []
+    expect ask("SEND ann k1 CONFIRM 1 yes") == []
+    wait(20s)
+    expect send("ann", []) == ["WELCOME 1 4", "NEW 1 CONFIRM 1 yes"]
+
+    set_disk_fault(:ok)
+    if each(true, false) { restart() }
+    expect log_in("ann", 4, 2) == ["WELCOME 2 4"]
+  })
+}
+
+test "whatever fails as a SEND races a login, the wholesaler can count all that it has read" {
+  with_orders(() => {
+    (heard, _) = simulate(() => {
+      tasks.all(() => log_in("ann", 4, 1) + send("ann", []), () => ask("SEND ann k1 CONFIRM 1 yes"))
+    })
+
+    power_loss()
+    start([])
+    next_in = if heard.has("NEW 1 CONFIRM 1 yes") { 2 } else { 1 }
+    expect log_in("ann", 4, next_in)[0].starts_with("WELCOME ")
+  })
+}
+
+test "a login that's refused as a SEND races it leaves that message unsent" {
+  with_orders(() => {
+    _ = simulate(only: [], () => {
+      tasks.all(() => log_in("ann", 4, 2), () => ask("SEND ann k1 CONFIRM 1 yes"))
+    })
+
+    wait(10s)  // A simulation can pause a change for longer than `send` listens.
+    expect log_in("ann", 4, 2) == ["BYE too-high 1", "(closed)"]
+    expect log_in("ann", 4, 1) == ["WELCOME 2 4"]
   })
 }

@@ -43,6 +43,7 @@ pub fn talk(edit connection: Connection, tokens: config.Tokens) {
   claim before login.log_in(_, name, _) { is_signed_in(name) }
   claim before Ticket.session(ticket, _) { is_signed_in(ticket.wholesaler) }
   claim before login.announce(_, ticket, _) { is_signed_in(ticket.wholesaler) }
+  claim before login.release_unsent(_, ticket) { is_signed_in(ticket.wholesaler) }
   claim before incoming.receive_all(_, name, _) { is_signed_in(name) }
   claim before replay.frames(_, name, _, _, _) { is_signed_in(name) }
 
@@ -76,6 +77,8 @@ fn log_in(edit connection: Connection, tokens: config.Tokens) -> Link {
 }
 
 fn Link.trade(edit self, edit connection: Connection) {
+  claim before Ticket.session(ticket, _) { ticket.wholesaler == old @ticket.wholesaler }
+
   loop {
     @send_page(edit connection)
     line = @next_line(edit connection) else continue
@@ -198,6 +201,8 @@ fn Link.ask_for_missing(
   start: NextNumber,
   stop: NextNumber,
 ) {
+  claim before Ticket.session(ticket, _) { ticket.wholesaler == old @ticket.wholesaler }
+
   requests = arrivals.missing(start, stop).map(span => "RESEND {span.first} {span.last}\n")
   @send(edit connection, requests.join(""))
   @next_unasked = max(start, stop)
@@ -222,7 +227,12 @@ fn Link.send_page(edit self, edit connection: Connection) {
 
   claim if succeeds and Outbox.next_page returned some(_) { Link.send.calls.size == 1 }
 
-  page = @outbox.next_page(@ticket.session(database.state()).next_out) else return
+  // **It only has numbers that a later login may count,** even after a crash.
+  claim before Outbox.next_page(_, stop) {
+    any Link.sendable_session(_) returned saved { stop <= saved.max_in() }
+  }
+
+  page = @outbox.next_page(@sendable_session().next_out) else return
   now = Clock.now()
   frames = store.read_state(database.state(), state => {
     _ = @ticket.session(state)
@@ -230,6 +240,16 @@ fn Link.send_page(edit self, edit connection: Connection) {
   })
 
   @send(edit connection, lines_of(frames))
+}
+
+// Returns the session as it is on disk, once that calls none of its messages unsent. This only
+// takes a write if a `SEND` has raced the login.
+fn Link.sendable_session(self) -> Session {
+  claim if succeeds { result.first_unsent is none }
+
+  session = @ticket.session(database.state())
+  if session.first_unsent is none { return session }
+  database.change(rules.no_caller(), (state, _) => login.release_unsent(edit state, @ticket))
 }
 
 fn lines_of(frames: [Frame]) -> Text { frames.map(frame => frame.line()).join("") }
