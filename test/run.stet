@@ -1,6 +1,7 @@
 // Tries the built server on real sockets, at its largest sizes. It's run in an empty folder, with
 // the program's path in PROGRAM and a free port in PORT. The office gets the next port.
 import exec
+import io
 import net
 import settings
 import streams
@@ -284,6 +285,91 @@ fn stop_server(server: exec.Child) {
   if exec.stop(server, :term, 10s) is not :exited(0) { panic("the server didn't stop cleanly") }
 }
 
+fn roses(number: Int) -> Text { "ORDER {"roses-{number.zero_pad(6)}-".pad_end(1_000, 'x')}" }
+
+// On an empty journal, Ann orders enough for the store to write a table file. Returns its path.
+fn fill_table_file(port: Int, folder: Path) -> Path {
+  var ann = connect(port, "{token("ann")} 1 1", "WELCOME 1 1")
+  ann.send(List.filled_by(20_000, i => "NEW {i + 1} {roses(i + 1)}") + ["HEARTBEAT 20001 1"])
+  ann.expect_line("HEARTBEAT 1 20001")
+  for _ in 0..20 {
+    name = io.list_names("{folder}/store").first_where(it => it.ends_with(".table"))
+    _ = tasks.sleep(3s)  // The store finishes the file in this time.
+    if name is some(found) { return "{folder}/store/{found}" }
+  }
+
+  panic("the store wrote no table file")
+}
+
+fn flip_bit(file: Path, find: fn([u8]) -> Int?) {
+  var bytes = io.read(file)
+  at = find(bytes) else panic("the table file lacks that text")
+  bytes[at] ^= 1
+  io.save(file, bytes)
+}
+
+// The damage is in the rows that Ann's receipt would sweep away.
+fn damage_closed_orders(port: Int) {
+  first = start_server(port, folder: "swept")
+  file = fill_table_file(port, "swept")
+  var ann = connect(port, "{token("ann")} 20001 1", "WELCOME 1 20001")
+  var office = connect(port + 1, token("office"), "WELCOME")
+  for order in 1..=12_000 {
+    office.send(["SEND ann {order} CONFIRM {order} yes"])
+    office.expect_line("SENT {order}")
+    ann.expect_line("NEW {order} CONFIRM {order} yes")
+    if order % 1_000 == 0 { ann.send(["GAP 1 1"]) }  // Or she'd be silent too long on a slow disk.
+  }
+
+  stop_server(first)
+  flip_bit(file, bytes => bytes.size * 72 / 100)
+  for _ in 0..2 {
+    server = start_server(port, folder: "swept")
+    for next_in in [12_001, 1] {
+      _ = connect(port, "{token("ann")} 20001 {next_in}", "WELCOME 12001 20001")
+    }
+
+    office = connect(port + 1, token("office"), "WELCOME")
+    office.send(["OPEN ann 12000", "OPEN ann 0"])
+    office.expect_line("ORDERS 256")
+    for order in 12_001..=12_256 { office.expect_line("{order} unanswered {roses(order)}") }
+    office.expect_line("BYE down")
+    _ = connect(port, "{token("w0")} 1 1", "WELCOME 1 1")
+    stop_server(server)
+  }
+}
+
+fn damage_one_order(port: Int) {
+  first = start_server(port, folder: "damaged")
+  file = fill_table_file(port, "damaged")
+  stop_server(first)
+  sound = io.read(file)
+  flip_bit(file, bytes => bytes.find_bytes("roses-005000-"))
+
+  second = start_server(port, folder: "damaged")
+  var office = connect(port + 1, token("office"), "WELCOME")
+  office.send(["SEND w0 k2 ORDER buckets", "SEND ann k1 CONFIRM 5000 yes"])
+  for line in ["SENT 1", "BYE down"] { office.expect_line(line) }
+  var ann = connect(port, "{token("ann")} 20001 1", "WELCOME 1 20001")
+  ann.send(["REPEAT 5000 {roses(5_000)}"])
+  ann.expect_line("BYE down")
+  office = connect(port + 1, token("office"), "WELCOME")
+  office.send(["OPEN ann 4999"])
+  office.expect_line("BYE down")
+  stop_server(second)
+
+  io.save(file, sound)
+  third = start_server(port, folder: "damaged")
+  office = connect(port + 1, token("office"), "WELCOME")
+  office.send(["SEND ann k1 CONFIRM 5000 yes"])
+  office.expect_line("SENT 1")
+  for at, item in office.take_items(20_000) {
+    if item != "{at + 1} ann {at + 1} {roses(at + 1)}" { panic("item {at + 1} is wrong") }
+  }
+
+  stop_server(third)
+}
+
 fn timed<E>(name: Literal, work: fn() fails E) {
   began = Clock.monotonic()
   work()
@@ -313,4 +399,7 @@ fn main() {
   fifth = start_server(port, folder: "desks")
   timed("desks", () => pile_up_anns_items(port))
   stop_server(fifth)
+
+  timed("a damaged order", () => damage_one_order(port))
+  timed("damage in a sweep", () => damage_closed_orders(port))
 }
