@@ -64,16 +64,23 @@ fn send_all(connection: Str, lines: [Text]) -> List<Text> {
   send(connection, lines.map(line => line[..]))
 }
 
-// Ann has sent orders 1 to 200, and 202 is held. All but the 200th are confirmed.
+// Long rows give each table parts of the file to itself.
+fn long(number: Int) -> Text { number.zero_pad(64) }
+
+// Bo has sent 400 orders. Ann has sent orders 1 to 200, and 202 is held. Her first 199 are
+// confirmed.
 fn traded(is_upgraded: Bool = true) -> Files {
   var files = Files()
   with_server(() => {
-    _ = log_in("ann", 1, 1)
-    _ = send_all("ann", List.filled_by(200, i => "NEW {i + 1} ORDER lot {i + 1}"))
-    _ = send("ann", ["NEW 202 ORDER lot 202"])
+    for (name, count) in [("bo", 400), ("ann", 200)] {
+      _ = log_in(name, 1, 1)
+      _ = send_all(name, List.filled_by(count, i => "NEW {i + 1} ORDER {long(i + 1)}"))
+    }
+
+    _ = send("ann", ["NEW 202 ORDER lilies"])
     log_in_office()
     for order in 1..=199 {
-      expect ask("SEND ann k{order} CONFIRM {order} yes") == ["SENT {order}"]
+      expect ask("SEND ann {long(order)} CONFIRM {order} {long(order)}") == ["SENT {order}"]
     }
 
     _ = send("ann", [])
@@ -113,11 +120,11 @@ fn calls() -> List<Call> {
     from_office("FETCH 0"),
     from_office("FETCH 0 ann"),
     from_office("FETCH 1 bo"),
-    from_office("SEND ann k100 CONFIRM 100 yes"),
-    from_office("SEND ann other DECLINE 1 no"),
+    from_office("SEND ann {long(100)} CONFIRM 100 {long(100)}"),
+    from_office("SEND ann other DECLINE 100 no"),
     from_ann(30, ["RESEND 1 199"]),
-    from_ann(90, ["REPEAT 100 ORDER lot 100"]),
-    from_ann(150, ["REPEAT 201 ORDER lot 201", "HEARTBEAT 203 1"]),
+    from_ann(90, ["REPEAT 100 ORDER {long(100)}"]),
+    from_ann(150, ["REPEAT 201 ORDER roses", "HEARTBEAT 203 1"]),
     from_office("SEND ann k200 CONFIRM 200 yes"),
   ]
 }
@@ -153,6 +160,20 @@ fn expect_right_or_down(answers: [List<Text>]) -> List<Int> {
   failed
 }
 
+fn can_open_store() -> Bool {
+  main_host().run_function(() => {
+    {
+      with saved_state.Store = saved_state_disk.open_in(database, "data") {
+        saved_state_disk.close_engine()
+      }
+    } catch _ {
+      return false
+    }
+
+    true
+  })
+}
+
 // Returns false if the server exited at once, as it does when it needs a damaged row to start.
 fn try_to_start() -> Bool {
   since = checkpoint()
@@ -169,14 +190,19 @@ test "wherever a bit is flipped, a line gets its right answer or BYE down, and n
   var failed = Set<Int>()
   for at in 0..table_bytes(files).size by 500 {
     with_journal(flipped(files, at), () => {
-      if not try_to_start() { return }
+      if not try_to_start() {
+        expect not can_open_store()
+        return
+      }
+
       failed.extend(expect_right_or_down(answers))
       send_sigterm()
       expect try_to_start()
     })
   }
 
-  expect failed.size == calls().size
+  // Each call has met damage, apart from the last two, whose rows the store reads as it opens.
+  for at in 0..calls().size - 2 { expect failed.has(at) }
 }
 
 test "if the table file can't be read at all, a line gets its right answer or BYE down" {

@@ -9,6 +9,7 @@ import tasks
 import server/config
 import server/saved_state
 import server/saved_state_disk
+import ./changes
 import ./connections { serve }
 import ./office
 import ./office_queue
@@ -37,6 +38,9 @@ claim never uses summary.summarize except [office.talk]
 
 // **Messages only come in where the connection's login is checked.**
 claim never uses incoming.receive except [wholesaler.Link.receive]
+
+// **No change is made where an unreadable row would stop its connection, or the server.**
+claim never uses saved_state.Database.change except [changes.save]
 
 // **Tokens are only loaded where they're checked.**
 claim never uses config.tokens_from_env except [tokens.for_wholesalers]

@@ -1,8 +1,8 @@
 // Handles a connection from the office, which gets one reply to each command.
 import server/config
 import server/listener { Connection }
-import server/rules
 import server/store
+import ./changes
 import ./connections { max_line_size }
 import ./endings { Ending }
 import ./office_queue { Item, Scope, Shown }
@@ -72,7 +72,7 @@ fn run(
     :send(wholesaler, key, message) => {
       if not wholesalers.has(wholesaler) { fail Refusal.unknown_wholesaler }
       is_online = Presence.is_online(wholesaler)
-      number = database.change(rules.no_caller(), (state, _) => {
+      number = changes.save((state, _) => {
         outgoing.post(edit state, wholesaler, key, message, is_online)
       })
 
@@ -85,7 +85,7 @@ fn run(
       "ITEMS {items.size}\n{items.map(item => item.line()).join("")}"
     }
     :acknowledge(id) => {
-      database.change(rules.no_caller(), (state, tx) => {
+      changes.save((state, tx) => {
         tx.allow_when_full()  // Or a full disk would hide every item past the first page.
         office_queue.acknowledge(edit state, id, shown)
       })

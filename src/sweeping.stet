@@ -3,18 +3,19 @@
 //
 // It isn't part of the change that saves a receipt. One receipt can close more orders than fit in a
 // change, and on a full disk, a change that removes rows takes the room that's kept for the office.
-import server/rules
 import server/store
+import ./changes
 import ./messages { Number }
 import ./state { State, database }
 
 const batch_size = 2_500
 
-// If the disk fails, what's left waits for the wholesaler's next receipt or the next start.
+// If the disk fails or a row is damaged, what's left waits for the wholesaler's next receipt or the
+// next start.
 pub fn sweep(wholesaler: Text) {
   {
     while store.read_state(database.state(), state => not closed(state, wholesaler, 1).is_empty()) {
-      database.change(rules.no_caller(), (state, _) => sweep_batch(edit state, wholesaler))
+      changes.save((state, _) => sweep_batch(edit state, wholesaler))
     }
   } catch failure {
     Log.line("can't sweep closed orders: {failure}")

@@ -1,7 +1,7 @@
 // Fills in the tables that an older build's journal lacks. It's done in batches before anyone is
 // served, and can start over after a crash.
-import server/rules
 import server/store
+import ./changes
 import ./messages { Number }
 import ./orders
 import ./state { State, database }
@@ -17,17 +17,16 @@ pub fn follow_orders() {
     in_batches(session.next_out - 1, (state, number) => record_sent(edit state, wholesaler, number))
   }
 
-  database.change(rules.no_caller(), (state, _) => state.follows_orders = true)
+  changes.save((state, _) => state.follows_orders = true)
 }
 
-// Adds the unacknowledged items to `queue_by_name`. They're added in order, so if the last one is
-// there, they all are.
+// Adds the unacknowledged items to `queue_by_name`. None is acknowledged until that's finished, so
+// the tables' sizes tell whether it is, without reading a row that could be damaged.
 pub fn index_queue() {
   acknowledged = database.state().acknowledged()
   count = store.read_state(database.state(), state => {
-    last_id = state.queue.size()
-    last = state.queue.get(last_id) else return 0
-    if state.queue_by_name.has((last.wholesaler, last_id)) { 0 } else { last_id - acknowledged }
+    waiting = state.queue.size() - acknowledged
+    if state.queue_by_name.size() >= waiting { 0 } else { waiting }
   })
 
   in_batches(count, (state, place) => index_entry(edit state, acknowledged + place))
@@ -36,7 +35,7 @@ pub fn index_queue() {
 // Takes the step for each number from 1 to `last`, in order.
 fn in_batches(last: Int, step: fn(edit State, Number)) {
   for first in 1..=last by batch_size {
-    database.change(rules.no_caller(), (state, _) => {
+    changes.save((state, _) => {
       for number in first..min(first + batch_size, last + 1) { step(edit state, number) }
     })
   }

@@ -4,10 +4,9 @@ import error
 import tasks
 import server/config
 import server/listener { Connection }
-import server/rules
-import server/saved_state
 import server/store
 import ./arrivals { Arrivals }
+import ./changes
 import ./connections { max_line_size }
 import ./endings { Ending }
 import ./incoming
@@ -65,9 +64,8 @@ fn log_in(edit connection: Connection, tokens: config.Tokens) -> Link {
   connection.mark_idle()
   request = protocol.parse_login(connection.read_line(max_line_size)) else fail Ending.malformed
   name = connections.authenticate(connection, request.token, tokens)
-  (ticket, session) = database.change(rules.no_caller(), (state, _) => {
-    login.log_in(edit state, name, request.position)
-  })
+  (ticket, session) =
+    changes.save((state, _) => { login.log_in(edit state, name, request.position) })
 
   var link = Link { ticket, online: Online(ticket), outbox: Outbox(session.next_out) }
   sweeping.sweep(name)
@@ -135,16 +133,14 @@ fn Link.accept_heartbeat(self, theirs: Position) -> Session {
   claim if succeeds { result.first_unused() == theirs.next_out }
 
   // **Its receipt has been taken too,** unless a change failed.
-  claim if succeeds and saved_state.Database.change never failed {
-    result.receipt >= theirs.next_in
-  }
+  claim if succeeds and changes.save never failed { result.receipt >= theirs.next_in }
 
   session = @ticket.session(database.state())
   login.compare(session, theirs)
   has_new_out = theirs.next_out > session.first_unused()
   if not has_new_out and theirs.next_in <= session.receipt { return session }
 
-  saved = database.change(rules.no_caller(), (state, _) => {
+  saved = changes.save((state, _) => {
     login.announce(edit state, @ticket, theirs)
   }) catch error.Error(failure) {
     // Only a receipt may be dropped. The next heartbeat or login gives it again.
@@ -183,7 +179,7 @@ fn Link.receive(self, frames: [Frame]) -> Arrivals {
   claim if succeeds { incoming.receive_all returned none }
 
   // The ending comes out as a result, since a failure would discard the good frames before it.
-  (ending, session) = database.change(rules.no_caller(), (state, _) => {
+  (ending, session) = changes.save((state, _) => {
     _ = @ticket.session(state)
     refusal = incoming.receive_all(edit state, @ticket.wholesaler, frames)
     (refusal, state.session(@ticket.wholesaler))
@@ -249,7 +245,7 @@ fn Link.sendable_session(self) -> Session {
 
   session = @ticket.session(database.state())
   if session.first_unsent is none { return session }
-  database.change(rules.no_caller(), (state, _) => login.release_unsent(edit state, @ticket))
+  changes.save((state, _) => login.release_unsent(edit state, @ticket))
 }
 
 fn lines_of(frames: [Frame]) -> Text { frames.map(frame => frame.line()).join("") }
