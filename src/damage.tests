@@ -221,3 +221,34 @@ test "an upgrade that meets a damaged row exits with code 4, and doesn't panic" 
     with_journal(flipped(files, at), () => { _ = try_to_start() })
   }
 }
+
+test "the lines before a damaged repeat count and are answered, and those after it don't count" {
+  var files = Files(), repeats = List<Text>()
+  with_server(() => {
+    _ = log_in("ann", 1, 1)
+    details = List.filled_by(300, i => if i + 1 == 150 { "marigolds" } else { long(i + 1) })
+    _ = send_all("ann", List.filled_by(300, i => "NEW {i + 1} ORDER {details[i]}"))
+    send_sigterm()
+    files = compacted(is_upgraded: true)
+  })
+
+  at = table_bytes(files).find_bytes("marigolds") else panic("the order isn't in the table file")
+  with_journal(flipped(files, at), () => {
+    start([])
+    log_in_office()
+    for number in 1..=300 {
+      expect ask("SEND ann {number} ORDER buckets") == ["SENT {number}"]
+      repeats.push("REPEAT {number} ORDER buckets")
+    }
+
+    // Messages that come together share a change, and a long resend takes turns with later lines.
+    (earlier, replies, counts): (List<Text>, List<Text>, Str) = each(
+      (["NEW 301 ORDER roses", "NEW 303 ORDER ferns"], ["RESEND 302 302"], "301 0 1 1"),
+      (["RESEND 1 300"], copy repeats, "300 0 0 0"),
+    )
+    expect log_in("ann", 301, 1) == ["WELCOME 301 301"]
+    expect send_all("ann", earlier + ["REPEAT 150 ORDER marigolds", "NEW 302 ORDER lilies"])
+      == replies + down
+    expect ask("SESSIONS")[1] == "ann offline {counts}"
+  })
+}
