@@ -23,3 +23,8 @@ fn failure_of(stop: tasks.StopReport) -> error.Error {
     error.failed("saved rows can't be read just now", :slow, :store)
   }
 }
+
+// Whether a change failed for a row that it couldn't read, and so has saved nothing.
+pub fn is_unreadable(failure: error.Error) -> Bool {
+  failure.had_no_effect() and failure.cause is :damaged | :slow
+}

@@ -104,10 +104,7 @@ fn Link.handle(edit self, edit connection: Connection, request: Request) {
   }
 
   match request {
-    :frame(frame) => {
-      arrivals = @receive(read_batch(edit connection, frame))
-      @ask_for_missing(edit connection, arrivals, @next_unasked, arrivals.end)
-    }
+    :frame(frame) => @handle_batch(edit connection, frame)
     :heartbeat(theirs) => {
       session = @accept_heartbeat(theirs)
       @send(edit connection, "HEARTBEAT {@outbox.next_new} {session.arrivals.next()}\n")
@@ -115,7 +112,7 @@ fn Link.handle(edit self, edit connection: Connection, request: Request) {
     }
     :resend(span) => @outbox.add_resend(span)
     :logout => {
-      while @outbox.has_resends() { @send_page(edit connection) }
+      @finish_resends(edit connection)
       fail Ending.logout
     }
   }
@@ -154,6 +151,23 @@ fn Link.accept_heartbeat(self, theirs: Position) -> Session {
 
 // To the journal, a limit on the size of its file is as good as a full disk.
 fn is_out_of_room(failure: error.Error) -> Bool { failure.cause is :full | :too_large }
+
+fn Link.handle_batch(edit self, edit connection: Connection, first: Frame) {
+  frames = read_batch(edit connection, first)
+  @handle_frames(edit connection, frames) catch error.Error(failure) {
+    if not changes.is_unreadable(failure) { fail failure }
+
+    // Nothing was saved, but the lines before the one that failed still count, and get their
+    // replies.
+    @finish_resends(edit connection)
+    for frame in frames { @handle_frames(edit connection, [frame]) }
+  }
+}
+
+fn Link.handle_frames(edit self, edit connection: Connection, frames: [Frame]) {
+  arrivals = @receive(frames)
+  @ask_for_missing(edit connection, arrivals, @next_unasked, arrivals.end)
+}
 
 // Adds the frames that have already arrived behind the first, so that they share a write to disk.
 fn read_batch(edit connection: Connection, first: Frame) -> List<Frame> {
@@ -205,6 +219,10 @@ fn Link.ask_for_missing(
 }
 
 // ## Sending
+
+fn Link.finish_resends(edit self, edit connection: Connection) {
+  while @outbox.has_resends() { @send_page(edit connection) }
+}
 
 // Sends the outbox's next page, if it has one.
 fn Link.send_page(edit self, edit connection: Connection) {
