@@ -61,6 +61,9 @@ spec fn is_signed_in(name: Str) -> Bool {
 }
 
 fn log_in(edit connection: Connection, tokens: config.Tokens) -> Link {
+  claim before Ticket.session(ticket, _) { is_signed_in(ticket.wholesaler) }
+  claim if succeeds { is_signed_in(result.ticket.wholesaler) }
+
   connection.mark_idle()
   request = protocol.parse_login(connection.read_line(max_line_size)) else fail Ending.malformed
   name = connections.authenticate(connection, request.token, tokens)
@@ -76,6 +79,10 @@ fn log_in(edit connection: Connection, tokens: config.Tokens) -> Link {
 
 fn Link.trade(edit self, edit connection: Connection) {
   claim before Ticket.session(ticket, _) { ticket.wholesaler == old @ticket.wholesaler }
+  claim before login.announce(_, ticket, _) { ticket.wholesaler == old @ticket.wholesaler }
+  claim before login.release_unsent(_, ticket) { ticket.wholesaler == old @ticket.wholesaler }
+  claim before incoming.receive_all(_, name, _) { name == old @ticket.wholesaler }
+  claim before replay.frames(_, name, _, _, _) { name == old @ticket.wholesaler }
 
   loop {
     @send_page(edit connection)
@@ -271,6 +278,7 @@ fn lines_of(frames: [Frame]) -> Text { frames.map(frame => frame.line()).join(""
 // Gives up if the wholesaler logs in again while this waits for it to read. Otherwise one
 // wholesaler's stalled connections could take every slot.
 fn Link.send(self, edit connection: Connection, lines: Str) {
+  claim before Ticket.session(ticket, _) { ticket.wholesaler == @ticket.wholesaler }
   claim before Connection.send_while_reading(_, bytes, _) { bytes == lines.bytes }
   claim if succeeds { Connection.send_while_reading returned _ }
   claim Connection.send_while_reading.calls.size <= 1
