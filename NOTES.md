@@ -21,6 +21,7 @@ None.
 15. A fetch for one wholesaler shows only that wholesaler's items, oldest first, with none left out before the page is full.
 16. An item has the same id, whichever way it's fetched.
 17. A wholesaler whose `in` counts only what this journal has really sent it is never refused as too high, even after a crash, or when a `SEND` races its login.
+18. Unreadable data never gives a wrong answer, a reset in place of `BYE down`, or a panic at the start.
 
 ## Other rules
 - An offer has expired from the very moment that it names, by the server's clock as each page of 256 numbers is sent. Its time is passed on in UTC.
@@ -28,10 +29,11 @@ None.
 - If a wholesaler's gap covers a message that's already held, that message is still queued. A gap over numbers that have arrived is never too low.
 - The lines before one that ends a connection still count, and those after it don't.
 - The server finishes its resends, in the order that they were asked for, before it sends anything new.
+- A resend that meets a damaged message gets `BYE down` in place of that whole page. A message that needs a damaged row gets it once the earlier resends are finished.
 - A login that's refused leaves the wholesaler's open connection alone.
 - A heartbeat with nothing new in either number needs no write. When the disk is full, one that announces a new `out` gets `BYE down`, and any other is answered, though its receipt may be dropped. If a receipt can't be saved for any other reason, its heartbeat gets `BYE down`. A limit on the size of the journal's file counts as a full disk.
 - A wholesaler is `offline` until its login is on disk. A message that's numbered in that moment counts as unsent until the new connection is about to send it, which takes one more write.
-- A receipt counts whole or not at all, however many answers it covers.
+- A receipt counts whole or not at all, however many answers it covers. Its line is answered once it's saved, even if the orders that it closes can't be read.
 - A session that was journaled before announcements were saved has announced nothing, and keeps whatever numbers have arrived.
 - In a journal from before receipts, an order's first confirmation is its answer, and nothing is received until its wholesaler next logs in. Any later confirmations are still resent.
 - A name that has several tokens has one line in `SESSIONS`.

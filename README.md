@@ -19,6 +19,8 @@ The first start on a journal from before `FETCH` took a name also goes through i
 
 A journal from before logins were checked for unsent messages opens as it is. An older build then refuses it, so take a backup before that upgrade too.
 
+If part of a table file in the journal's `store` folder is damaged or can't be read, a line that needs that part gets `BYE down`, after the replies to the lines before it. The log has the trace of a stopped task with the code `damaged_row`, and names the file. Other trade goes on, but a damaged item is never skipped, so a fetch can't get past it, and in time the store stops saving messages. So keep backups, and put back a sound copy of that file while the server is stopped. The server still starts, unless the store needs that part to open or an upgrade does, and then it exits with code 4.
+
 ## An example
 Ann's connection dropped. Her first order was lost, and meanwhile the office (port 7001) has sent her two messages. `>` marks what a client sends.
 
@@ -192,6 +194,8 @@ These hold of what the server decides.
 
 The store also checks every change as it runs, and saves nothing if a session's numbers or the acknowledgments would go back, or if a message would be queued twice, out of turn or not at all.
 
+The compiler checks that each change runs in a task of its own, so that an unreadable row stops only that change. What the client is then told is only tested, with bits flipped all through a table file.
+
 A resend, a fetch or an `OPEN` panics, and ends its connection, if a message is missing from the journal. The rules above say that none is, but no single proof rules those panics out.
 
-The rest is only tested: timeouts, refusing an unknown wholesaler, refusing a bad token at the start, the limit on wrong tokens, and acknowledging on a full disk. test/run.stet tries the built server with a full buffer, large resends in both directions, 200 wholesalers at once, resends that are abandoned, more connections than it has room for, the speed of `OPEN` and `SESSIONS` with 50,000 closed orders, and the speed of both forms of `FETCH` beside 100,000 of another desk's items.
+The rest is only tested: timeouts, refusing an unknown wholesaler, refusing a bad token at the start, the limit on wrong tokens, and acknowledging on a full disk. test/run.stet tries the built server with a full buffer, large resends in both directions, 200 wholesalers at once, resends that are abandoned, more connections than it has room for, a damaged table file, the speed of `OPEN` and `SESSIONS` with 50,000 closed orders, and the speed of both forms of `FETCH` beside 100,000 of another desk's items.

@@ -48,3 +48,6 @@ The last review's six questions are still open. These two were seen as well.
 
 1. **What should happen after a backup is restored?** README.md advises backups, and doesn't say. Take one after Ann's orders 1 and 2. She then gets `NEW 1 CONFIRM 1 yes`, sends order 3, and a heartbeat tells her to forget it. Restore the backup. `LOGIN token 4 2` gets `BYE too-high 1`, but only until `SEND ann k2 DECLINE 2 sold out` gets `SENT 1`. The same login is then welcomed, and closes order 2, though she has never seen its decline. Her later orders are held behind the forgotten 3, and the id 3 goes to Bo's next order.
 2. **Should the office be able to get past a damaged item?** With bug 2's flipped bit, the server starts with no warning. `FETCH 0` and `FETCH 0 ann` get `BYE down` from id 4,865 on, and `ACK 5000` gets `REFUSED not-fetched`, so her 15,000 later orders can't be fetched. After about 290,000 more orders from Bo, his messages and a `SEND` to Cy got `BYE down` too. The log says to copy that file from a backup, but README.md only calls for one before an upgrade.
+
+## What became of these
+Both bugs are mended. So are the first review's questions 1 to 3, and the false receipt after a restored backup. The owner has settled the other questions with no change in behavior.
