@@ -67,8 +67,7 @@ fn log_in(edit connection: Connection, tokens: config.Tokens) -> Link {
   connection.mark_idle()
   request = protocol.parse_login(connection.read_line(max_line_size)) else fail Ending.malformed
   name = connections.authenticate(connection, request.token, tokens)
-  (ticket, session) =
-    changes.save((state, _) => { login.log_in(edit state, name, request.position) })
+  (ticket, session) = changes.save((state, _) => login.log_in(edit state, name, request.position))
 
   var link = Link { ticket, online: Online(ticket), outbox: Outbox(session.next_out) }
   sweeping.sweep(name)
