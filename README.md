@@ -9,11 +9,11 @@ A TCP server that keeps a numbered, two-way trading session with each of a flowe
     OFFICE_TOKEN=office-0123456789abcdef \
     tmp/main --listen 127.0.0.1:7000 --office 127.0.0.1:7001
 
-WHOLESALERS has a `name:token` pair for each wholesaler. Make real tokens from 16 random bytes. Every token, the office's too, has to be 16 to 1,024 bytes with no space, or the server exits with code 2 before it listens or touches its data. The journal is kept in the folder that DATA names, or else in `data`. After the first start, set DATA_THERE=1, so that the server won't begin an empty journal if that folder is missing. The server doesn't encrypt, so on a network that you don't trust, put it behind a TLS tunnel.
+WHOLESALERS has a `name:token` pair for each wholesaler. A name may have several tokens, which share its one session and its one line in `SESSIONS`. Make real tokens from 16 random bytes. Every token, the office's too, has to be 16 to 1,024 bytes with no space, or the server exits with code 2 before it listens or touches its data. The journal is kept in the folder that DATA names, or else in `data`. After the first start, set DATA_THERE=1, so that the server won't begin an empty journal if that folder is missing. The server doesn't encrypt, so on a network that you don't trust, put it behind a TLS tunnel.
 
 A wholesaler has one session for good. Its numbers never start again, and its journal is never trimmed. There's no disk quota, so one wholesaler can fill the disk, after which logins, messages and `SEND`s get `BYE down`. The remedy for a runaway wholesaler is to remove its token from WHOLESALERS and restart. What it has already sent stays in the journal and the queue.
 
-The first start on a journal from before receipts reads it through before it listens, which takes about 10 seconds for each million messages and needs room on the disk. If that's cut short, the next start finishes it. An order's first confirmation is its answer, and none is received until its wholesaler next logs in. Take a backup first, since an older build refuses a journal that this one has opened.
+The first start on a journal from before receipts reads it through before it listens, which takes about 10 seconds for each million messages and needs room on the disk. If that's cut short, the next start finishes it. An order's first confirmation is its answer, and none is received until its wholesaler next logs in. Any later confirmations are still resent. A session from before announcements were saved has announced nothing. Take a backup first, since an older build refuses a journal that this one has opened.
 
 The first start on a journal from before `FETCH` took a name also goes through its unacknowledged items, at about 5 seconds for each million. That too needs room on the disk, is finished by the next start if it's cut short, and calls for a backup first.
 
