@@ -1,15 +1,14 @@
 // The `out` of a login or a heartbeat announces the numbers below it, which then count as used.
 import tasks
-import server/scenarios { kill, power_loss, set_disk_fault, start }
-import ./scenes { log_in, log_in_office, send, token, with_server }
+import server/scenarios { set_disk_fault }
+import ./scenes { log_in, log_in_office, restart_after, send, token, with_server }
 
 with scenarios
 
 test "the numbers that a login announces are still owed after a crash" {
   with_server(() => {
     expect log_in("ann", 5, 1) == ["WELCOME 1 1", "RESEND 1 4"]
-    kill()
-    start([])
+    restart_after(:kill)
     for next_out in [1, 4] {
       expect log_in("ann", next_out, 1) == ["BYE too-low 5", "(closed)"]
     }
@@ -30,8 +29,7 @@ test "so are a heartbeat's, and every too-low gives the first unused number" {
       == ["HEARTBEAT 1 2", "RESEND 2 3"]
     expect send("ann", ["NEW 1 ORDER 400 roses"]) == ["BYE too-low 4", "(closed)"]
 
-    kill()
-    start([])
+    restart_after(:kill)
     expect log_in("ann", 2, 1) == ["BYE too-low 4", "(closed)"]
     expect log_in("ann", 4, 1) == ["WELCOME 1 2", "RESEND 2 3"]
     expect send("ann", ["HEARTBEAT 3 1"]) == ["BYE too-low 4", "(closed)"]
@@ -90,8 +88,7 @@ test "whatever fails, an announcement that was answered holds" {
       simulate(() => if is_login { log_in("ann", 5, 1) } else { send("ann", ["HEARTBEAT 5 1"]) })
     was_answered = reply.has(if is_login { "WELCOME 1 1" } else { "HEARTBEAT 1 1" })
 
-    power_loss()
-    start([])
+    restart_after(:power_loss)
     later = log_in("ann", 1, 1)
     expect later == ["BYE too-low 5", "(closed)"] or (later == ["WELCOME 1 1"] and not was_answered)
   })

@@ -1,7 +1,7 @@
 // The office's confirmation or decline of an order is its answer, and is final.
 import tasks
-import server/scenarios { power_loss, set_disk_fault, start, wait }
-import ./scenes { ask, log_in, log_in_office, send, with_server }
+import server/scenarios { set_disk_fault, wait }
+import ./scenes { ask, log_in, log_in_office, restart_after, send, with_server }
 
 with scenarios
 
@@ -19,8 +19,7 @@ test "a second answer is refused with the number of the first, but a used key is
     expect ask("SEND ann o ORDER buckets") == ["SENT 1"]
     expect ask("SEND ann a {first} 1 x") == ["SENT 2"]
 
-    power_loss()
-    start([])
+    restart_after(:power_loss)
     log_in_office()
     expect ask("SEND ann b {second} 1 x") == ["REFUSED already-answered 2"]
     expect ask("SEND ann a {first} 1 x") == ["SENT 2"]
@@ -72,8 +71,7 @@ test "whatever fails, an order ends up with one answer, which is any that was se
     take_order()
     seen = simulate(() => ask("SEND ann a CONFIRM 1 yes") + send("ann", []))
 
-    power_loss()
-    start([])
+    restart_after(:power_loss)
     log_in_office()
     reply = ask("SEND ann b DECLINE 1 no")
     expect log_in("ann", 2, 1) == ["WELCOME 2 2"]

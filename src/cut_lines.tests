@@ -1,7 +1,9 @@
 // Connections that stop in the middle of a line. The start of a line is often a valid line itself,
 // as `NEW 2 ORDER 40` is of `NEW 2 ORDER 400 roses`, so only the line's ending makes it count.
-import server/scenarios { close, send_sigterm, start, wait }
-import ./scenes { log_in, log_in_office, post, queued, send, send_text, token, with_server }
+import server/scenarios { close, wait }
+import ./scenes {
+  log_in, log_in_office, post, queued, restart_after, send, send_text, token, with_server,
+}
 
 with scenarios
 
@@ -14,10 +16,7 @@ fn interrupt(connection: Str, how: Interruption) {
       wait(30s)
       expect send(connection, []) == ["BYE silent", "(closed)"]
     }
-    :shutdown => {
-      send_sigterm()
-      start([])
-    }
+    :shutdown => { restart_after(:shutdown) }
   }
 
   wait(1s)  // A new login could hide a mistake, by replacing the connection before it has ended.

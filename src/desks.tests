@@ -1,7 +1,9 @@
 // Desks that each fetch one wholesaler's items.
 import tasks
-import server/scenarios { kill, start, wait }
-import ./scenes { ask, log_in, log_in_office, queue_four, send, token, with_server }
+import server/scenarios { wait }
+import ./scenes {
+  ask, log_in, log_in_office, queue_four, restart_after, send, start_with_wholesalers, with_server,
+}
 
 with scenarios
 
@@ -13,7 +15,7 @@ const no_room = "4 ann 3 DECLINE 7 no room"
 // Ann, Bo and the office are logged in, and Cy has a token.
 fn with_desks(scene: fn()) {
   with_server(autostart: false, () => {
-    start(["WHOLESALERS={["ann", "bo", "cy"].map(name => "{name}:{token(name)}").join(",")}"])
+    start_with_wholesalers(["ann", "bo", "cy"])
     for name in ["ann", "bo"] { _ = log_in(name, 1, 1) }
     log_in_office()
     scene()
@@ -42,8 +44,7 @@ test "a fetch by name shows just that wholesaler's items, with the queue's ids" 
     expect ask("ACK 2") == ["ACKED 2"]
     expect ask("FETCH 0 ann") == ["ITEMS 1", no_room]
 
-    kill()
-    start([])
+    restart_after(:kill)
     log_in_office()
     expect ask("FETCH 0") == ["ITEMS 2", palms, no_room]
   })
@@ -57,8 +58,7 @@ test "a desk's acknowledgment leaves the items that it wasn't shown, even if it'
     expect ask("FETCH 0 ann") == ["ITEMS 3", roses, lilies, no_room]
     expect ask("ACK 4") == ["ACKED 4"]
 
-    kill()
-    start([])
+    restart_after(:kill)
     log_in_office()
     for id in [4, 3] { expect ask("ACK {id}") == ["REFUSED not-fetched"] }
     expect ask("FETCH 0 ann") == ["ITEMS 0"]
@@ -89,8 +89,7 @@ test "a glance at the whole queue doesn't let a desk's acknowledgment take anoth
     expect ask("ACK 3") == ["REFUSED not-fetched"]
     for _ in 0..2 { expect ask("ACK 4") == ["ACKED 4"] }
 
-    kill()
-    start([])
+    restart_after(:kill)
     log_in_office()
     expect ask("FETCH 0") == ["ITEMS 1", palms]
   })

@@ -1,6 +1,6 @@
 // One morning, in which the office follows each order from the queue to its receipt.
-import server/scenarios { kill, start }
-import ./scenes { ask, log_in, log_in_office, send, token, with_server }
+import server/scenarios
+import ./scenes { ask, log_in, log_in_office, restart_after, send, token, with_server }
 
 with scenarios
 
@@ -40,8 +40,7 @@ fn try_other_answers() {
 fn take_anns_receipts() {
   expect send("ann", ["HEARTBEAT 5 3"]) == ["HEARTBEAT 4 5"]
   expect send("ann", ["HEARTBEAT 4 4"]) == ["BYE too-low 5", "(closed)"]
-  kill()
-  start([])
+  restart_after(:kill)
   log_in_office()
   expect ask("SESSIONS")[1] == "ann offline 1 1 0 0"
 

@@ -1,6 +1,6 @@
 // Starting, stopping and signing in.
 import server/scenarios { checkpoint, connect_to, send_sigterm }
-import ./scenes { log_in, log_in_office, queued, send, token, with_server }
+import ./scenes { log_in, log_in_office, queued, send, start_with_wholesalers, token, with_server }
 
 with scenarios
 
@@ -53,8 +53,7 @@ test "a wholesaler whose token is removed is shut out at the next start, and its
   with_server(() => {
     _ = log_in("ann", 1, 1)
     _ = send("ann", ["NEW 1 ORDER roses"])
-    send_sigterm()
-    scenarios.start(["WHOLESALERS=bo:{token("bo")}"])
+    start_with_wholesalers(["bo"])
 
     expect log_in("ann", 2, 1) == ["BYE denied", "(closed)"]
     expect log_in("bo", 1, 1) == ["WELCOME 1 1"]

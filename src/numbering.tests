@@ -1,7 +1,7 @@
 // A wholesaler that sends any numbers at all, right or wrong, and a model of which lines end its
 // connection. The model is written from the protocol's rules, and calls none of the server's code.
-import server/scenarios { kill, power_loss, start }
-import ./scenes { log_in, send, token, with_server }
+import server/scenarios
+import ./scenes { log_in, restart_after, send, token, with_server }
 
 with scenarios
 
@@ -93,8 +93,7 @@ fn Model.play(edit self, step: Step) -> Bool {
       (send("ann", ["GAP {first} {last}"]), @skip(first, last))
     }
     :restart(loses_power) => {
-      if loses_power { power_loss() } else { kill() }
-      start([])
+      restart_after(if loses_power { :power_loss } else { :kill })
       return false
     }
   }

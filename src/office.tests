@@ -1,6 +1,6 @@
 import tasks
-import server/scenarios { power_loss, set_disk_fault, start, wait }
-import ./scenes { ask, log_in, log_in_office, send, with_server }
+import server/scenarios { set_disk_fault, wait }
+import ./scenes { ask, log_in, log_in_office, restart_after, send, with_server }
 
 with scenarios
 
@@ -11,8 +11,7 @@ test "each wholesaler's messages are numbered from 1, through a power failure" {
     expect ask("SEND bo a ORDER trolleys") == ["SENT 1"]
     expect ask("SEND eve a ORDER trolleys") == ["REFUSED unknown-wholesaler"]
 
-    power_loss()
-    start([])
+    restart_after(:power_loss)
     log_in_office()
     expect ask("SEND ann b ORDER buckets") == ["SENT 2"]
     expect log_in("ann", 1, 1) == ["WELCOME 3 1"]
@@ -66,8 +65,7 @@ test "an item is shown until it's acknowledged, through a power failure" {
 
     expect ask("ACK 2") == ["ACKED 2"]
 
-    power_loss()
-    start([])
+    restart_after(:power_loss)
     log_in_office()
     expect ask("ACK 1") == ["REFUSED not-fetched"]
     expect ask("FETCH 0") == ["ITEMS 1", items[2]]

@@ -4,8 +4,10 @@
 // Ann sent orders 1 and 2. The office confirmed the first twice, and her last login had `in` 3. Bo
 // sent `CONFIRM 2 ok`, order 2 and order 4, which is held. The office sent him an order, and then
 // confirmed his first. The whole queue was acknowledged.
-import server/scenarios { kill, power_loss, send_sigterm, start }
-import ./scenes { ask, log_in, log_in_office, send, token, with_server }
+import server/scenarios { start }
+import ./scenes {
+  ask, log_in, log_in_office, restart_after, send, start_with_wholesalers, with_server,
+}
 
 with scenarios
 
@@ -35,8 +37,7 @@ test "an old journal's first confirmations are answers, which the next login rec
 
     _ = log_in("bo", 5, 1)
     _ = send("bo", ["GAP 3 3"])
-    kill()
-    start([])
+    restart_after(:kill)
     log_in_office()
     expect ask("SESSIONS") == ["SESSIONS 2", "ann offline 1 0 0 0", "bo offline 1 1 0 0"]
   })
@@ -44,9 +45,8 @@ test "an old journal's first confirmations are answers, which the next login rec
 
 test "the orders of a wholesaler that has no token at the first start are followed too" {
   with_old_journal(autostart: false, () => {
-    start(["WHOLESALERS=bo:{token("bo")}"])
-    send_sigterm()
-    start(["WHOLESALERS=ann:{token("ann")},bo:{token("bo")}"])
+    start_with_wholesalers(["bo"])
+    start_with_wholesalers(["ann", "bo"])
     expect_old_orders()
   })
 }
@@ -54,8 +54,7 @@ test "the orders of a wholesaler that has no token at the first start are follow
 test "whatever fails in the first start on an old journal, a later one finishes the job" {
   with_old_journal(autostart: false, () => {
     simulate(() => start([]))
-    power_loss()
-    start([])
+    restart_after(:power_loss)
     expect_old_orders()
   })
 }

@@ -3,8 +3,10 @@
 //
 // Four items were queued, of which the third is Bo's, and the first was acknowledged. Bo's order 3
 // is held.
-import server/scenarios { power_loss, send_sigterm, start }
-import ./scenes { ask, log_in, log_in_office, send, token, with_server }
+import server/scenarios { start }
+import ./scenes {
+  ask, log_in, log_in_office, restart_after, send, start_with_wholesalers, with_server,
+}
 
 with scenarios
 
@@ -39,11 +41,10 @@ test "an old journal's waiting items can be fetched and acknowledged by name" {
 
 test "the items of a wholesaler that has no token at the first start are found too" {
   with_old_journal(() => {
-    start(["WHOLESALERS=bo:{token("bo")}"])
+    start_with_wholesalers(["bo"])
     log_in_office()
     expect ask("FETCH 0 ann") == ["REFUSED unknown-wholesaler"]
-    send_sigterm()
-    start(["WHOLESALERS=ann:{token("ann")},bo:{token("bo")}"])
+    start_with_wholesalers(["ann", "bo"])
     expect_old_items()
   })
 }
@@ -51,8 +52,7 @@ test "the items of a wholesaler that has no token at the first start are found t
 test "whatever fails in the first start on an old queue, a later one finishes the job" {
   with_old_journal(() => {
     simulate(() => start([]))
-    power_loss()
-    start([])
+    restart_after(:power_loss)
     expect_old_items()
   })
 }

@@ -1,7 +1,7 @@
 // Any run of orders, answers and receipts, and a model of what the office is shown after each. The
 // model is written from the protocol's rules, and calls none of the server's code.
-import server/scenarios { close, power_loss, start }
-import ./scenes { ask, log_in, log_in_office, send, with_server }
+import server/scenarios { close }
+import ./scenes { ask, log_in, log_in_office, restart_after, send, with_server }
 
 with scenarios
 
@@ -100,8 +100,7 @@ fn Book.play(edit self, action: Action) {
       @is_online = false
     }
     :power_fails => {
-      power_loss()
-      start([])
+      restart_after(:power_loss)
       log_in_office()
     }
   }

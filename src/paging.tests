@@ -1,7 +1,7 @@
 // Sending more than a page of 256 numbers. Each page is read as its turn comes, so time passes
 // between them.
 import server/scenarios { set_disk_fault, wait, write_bytes_until }
-import ./scenes { log_in, log_in_office, offer, post, send, with_server }
+import ./scenes { log_in, log_in_office, offer, send, with_server }
 
 with scenarios
 

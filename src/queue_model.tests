@@ -1,7 +1,7 @@
 // Any run of orders, fetches and acknowledgments at two desks, against a model that remembers each
 // desk's latest page. The model calls none of the server's code.
-import server/scenarios { power_loss, start }
-import ./scenes { log_in, log_in_office, send, with_server }
+import server/scenarios
+import ./scenes { log_in, log_in_office, restart_after, send, with_server }
 
 with scenarios
 
@@ -92,8 +92,7 @@ fn Model.play(edit self, step: Step) {
       @acknowledge(desk, 0)
     }
     :power_fails => {
-      power_loss()
-      start([])
+      restart_after(:power_loss)
       log_in_office("observer")
       for desk in Desk.all { @reconnect(desk) }
     }

@@ -1,8 +1,8 @@
 // The `in` of a login or a heartbeat is a receipt for the answers below it, which closes their
 // orders.
 import tasks
-import server/scenarios { main_host, power_loss, set_disk_fault, start, wait }
-import ./scenes { ask, log_in, log_in_office, send, token, with_server }
+import server/scenarios { main_host, set_disk_fault, wait }
+import ./scenes { ask, log_in, log_in_office, restart_after, send, token, with_server }
 
 with scenarios
 
@@ -18,12 +18,6 @@ fn answer_two_orders() {
 
 // The numbers of Ann's open orders.
 fn open() -> List<Text> { ask("OPEN ann 0")[1..].map(line => "{line.cut(' ').0}") }
-
-fn restart() {
-  power_loss()
-  start([])
-  log_in_office()
-}
 
 // Ann gives her numbers in a login or a heartbeat.
 fn give(is_login: Bool, next_out: Int, next_in: Int) -> List<Text> {
@@ -43,7 +37,8 @@ test "an order is closed by an `in` above its answer, and a lower one doesn't re
       expect open().join(" ") == left
     }
 
-    restart()
+    restart_after(:power_loss)
+    log_in_office()
     expect open() == []
     expect ask("SEND ann c DECLINE 1 no") == ["REFUSED already-answered 2"]
   })
@@ -137,7 +132,8 @@ test "whatever fails, a receipt counts whole or not at all, and holds if it was 
     reply = simulate(() => give(is_login, 4, 3))
     was_answered = reply.has(if is_login { "WELCOME 3 3" } else { "HEARTBEAT 3 3" })
 
-    restart()
+    restart_after(:power_loss)
+    log_in_office()
     left = open()
     expect left == [] or (left == ["1", "2"] and not was_answered)
   })

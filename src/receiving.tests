@@ -1,7 +1,7 @@
 // What the server does with the numbers that a wholesaler sends.
 import tasks
-import server/scenarios { power_loss, start, wait }
-import ./scenes { log_in, log_in_office, offer, post, queued, send, with_server }
+import server/scenarios { wait }
+import ./scenes { log_in, log_in_office, offer, post, queued, restart_after, send, with_server }
 
 with scenarios
 
@@ -13,8 +13,7 @@ test "a low number without a repeat mark ends the session, and what came before 
     ]
     expect send("ann", lines) == ["BYE too-low 3", "(closed)"]
 
-    power_loss()
-    start([])
+    restart_after(:power_loss)
     expect log_in("ann", 2, 1) == ["BYE too-low 3", "(closed)"]
     expect log_in("ann", 3, 1) == ["WELCOME 1 3"]
   })
@@ -54,8 +53,7 @@ test "both directions recover at once, and early arrivals outlast a restart" {
     expect send("ann", ["NEW 1 ORDER a", "NEW 3 ORDER c"]) == ["RESEND 2 2"]
     for message in [offer(5s, "tulips"), "CONFIRM 1 ok"] { post("ann", message) }
 
-    power_loss()
-    start([])
+    restart_after(:power_loss)
     wait(5s)
     log_in_office()
     expect log_in("ann", 6, 1) == ["WELCOME 3 2", "RESEND 2 2", "RESEND 4 5"]

@@ -2,8 +2,8 @@
 // are written from README.md alone, and call none of the server's code.
 import tasks
 import time
-import server/scenarios { connect_to, move_clock, power_loss, start }
-import ./scenes { log_in, log_in_office, post, send, send_text, with_server }
+import server/scenarios { connect_to, move_clock }
+import ./scenes { log_in, log_in_office, post, restart_after, send, send_text, with_server }
 
 with scenarios
 
@@ -245,8 +245,7 @@ fn Market.apply(edit self, event: Event, serial: Int) {
       move_clock(1h)
     }
     :power_fails => {
-      power_loss()
-      start([])
+      restart_after(:power_loss)
       log_in_office()
       for edit wholesaler in @wholesalers { wholesaler.disconnect() }
     }

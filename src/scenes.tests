@@ -1,6 +1,6 @@
 // Helpers for the tests that run the real main on a simulated network, disk and clock.
 import time
-import server/scenarios { connect_to, write_bytes }
+import server/scenarios { connect_to, kill, power_loss, send_sigterm, start, write_bytes }
 import ./main
 
 // The wholesalers are ann and bo. The disk starts with the given files.
@@ -10,13 +10,39 @@ pub fn with_server(files: [(Str, [u8])] = [], autostart: Bool = true, scene: fn(
     "127.0.0.1:8090",
     "--office",
     "127.0.0.1:7001",
-    "WHOLESALERS=ann:{token("ann")},bo:{token("bo")}",
+    wholesalers_setting(usual_tokens(["ann", "bo"])),
     "OFFICE_TOKEN={token("office")}",
   ]
   scenarios.run(main.main, autostart, settings: settings, files: files, scene)
 }
 
+// After a kill the disk has all that was written, and after a power loss only what was synced.
+pub type Stop = shutdown | kill | power_loss
+
+// Every connection is lost, so its client has to log in again.
+pub fn restart_after(stop: Stop) {
+  match stop {
+    :shutdown => send_sigterm()
+    :kill => kill()
+    :power_loss => power_loss()
+  }
+
+  start([])
+}
+
+// Starts the server with just these wholesalers, after a shutdown if it's running.
+pub fn start_with_wholesalers(names: [Str]) { start_with_tokens(usual_tokens(names)) }
+
+// Like `start_with_wholesalers`, for pairs of a name and any token.
+pub fn start_with_tokens(pairs: [(Text, Text)]) { start([wholesalers_setting(pairs)]) }
+
 pub fn token(name: Str) -> Text { "{name}-0123456789abcdef" }
+
+fn usual_tokens(names: [Str]) -> List<(Text, Text)> { names.map(name => ("{name}", token(name))) }
+
+fn wholesalers_setting(pairs: [(Text, Text)]) -> Text {
+  "WHOLESALERS={pairs.map(((name, its_token)) => "{name}:{its_token}").join(",")}"
+}
 
 // Sends lines on the named connection, and returns those that come back. If the server closes the
 // connection, they end with "(closed)".

@@ -1,7 +1,7 @@
 // What a wholesaler is sent, as it happens and in a resend.
 import tasks
-import server/scenarios { close, power_loss, start, wait }
-import ./scenes { log_in, log_in_office, offer, post, send, token, with_server }
+import server/scenarios { close, wait }
+import ./scenes { log_in, log_in_office, offer, post, restart_after, send, token, with_server }
 
 with scenarios
 
@@ -27,8 +27,7 @@ test "after a restart, what was missed comes as repeats, with gaps for expired o
     roses = offer(1h, "roses")
     for message in [offer(10s, "lilies"), "ORDER buckets", roses] { post("ann", message) }
 
-    power_loss()
-    start([])
+    restart_after(:power_loss)
     wait(10s)
     expect log_in("ann", 1, 1) == ["WELCOME 5 1"]
     expect send("ann", ["RESEND 1 4"]) == ["GAP 1 2", "REPEAT 3 ORDER buckets", "REPEAT 4 {roses}"]

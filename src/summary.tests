@@ -1,14 +1,13 @@
-import server/scenarios { close, send_sigterm, set_disk_fault, wait }
-import ./scenes { ask, log_in, log_in_office, send, token, with_server }
+import server/scenarios { close, set_disk_fault, wait }
+import ./scenes { ask, log_in, log_in_office, send, start_with_tokens, token, with_server }
 
 with scenarios
 
 test "each name that has a token has one line, in byte order" {
   with_server(() => {
     _ = log_in("ann", 1, 1)
-    send_sigterm()
     names = ["bo", "émile", "Zed", "bo", "b"]
-    scenarios.start(["WHOLESALERS={List.filled_by(5, i => "{names[i]}:{token("{i}")}").join(",")}"])
+    start_with_tokens(List.filled_by(5, i => ("{names[i]}", token("{i}"))))
     log_in_office()
     expect ask("SESSIONS")
       == ["SESSIONS 4"] + ["Zed", "b", "bo", "émile"].map(name => "{name} offline 0 0 0 0")

@@ -1,7 +1,7 @@
 // A wholesaler can't give a receipt for a message that was numbered while it was offline.
 import tasks
-import server/scenarios { close, kill, power_loss, set_disk_fault, start, wait }
-import ./scenes { ask, log_in, log_in_office, queue_four, send, with_server }
+import server/scenarios { close, set_disk_fault, wait }
+import ./scenes { ask, log_in, log_in_office, queue_four, restart_after, send, with_server }
 
 with scenarios
 
@@ -16,12 +16,6 @@ fn with_orders(scene: fn()) {
   })
 }
 
-fn restart() {
-  kill()
-  start([])
-  log_in_office()
-}
-
 test "a login can't close an order whose answer never left" {
   with_orders(() => {
     expect ask("SEND ann k1 DECLINE 1 sold out") == ["SENT 1"]
@@ -29,14 +23,16 @@ test "a login can't close an order whose answer never left" {
     expect log_in("ann", 9, 7) == ["BYE too-high 1", "(closed)"]
     expect log_in("ann", 3, 2) == ["BYE too-low 4", "(closed)"]
 
-    restart()
+    restart_after(:kill)
+    log_in_office()
     expect log_in("ann", 4, 2) == ["BYE too-high 1", "(closed)"]
     expect ask("OPEN ann 0")
       == ["ORDERS 2", "1 declined ORDER 400 roses", "2 unanswered ORDER 60 lilies"]
     expect log_in("ann", 4, 1) == ["WELCOME 2 4"]
     expect send("ann", ["RESEND 1 1"]) == ["REPEAT 1 DECLINE 1 sold out"]
 
-    restart()
+    restart_after(:kill)
+    log_in_office()
     expect log_in("ann", 4, 2) == ["WELCOME 2 4"]
     expect ask("OPEN ann 0") == ["ORDERS 1", "2 unanswered ORDER 60 lilies"]
   })
@@ -48,7 +44,8 @@ test "after a crash, a login may count what was sent before it, but not what was
     expect ask("SEND ann k1 CONFIRM 1 yes") == ["SENT 1"]
     expect send("ann", []) == ["NEW 1 CONFIRM 1 yes"]
 
-    restart()
+    restart_after(:kill)
+    log_in_office()
     expect ask("SEND ann k2 ORDER buckets") == ["SENT 2"]
     expect log_in("ann", 4, 3) == ["BYE too-high 2", "(closed)"]
     expect log_in("ann", 4, 2) == ["WELCOME 3 4"]
@@ -76,7 +73,11 @@ test "a message that's numbered while a login is being saved can be counted once
     expect send("ann", []) == ["WELCOME 1 4", "NEW 1 CONFIRM 1 yes"]
 
     set_disk_fault(:ok)
-    if each(true, false) { restart() }
+    if each(true, false) {
+      restart_after(:kill)
+      log_in_office()
+    }
+
     expect log_in("ann", 4, 2) == ["WELCOME 2 4"]
   })
 }
@@ -87,8 +88,7 @@ test "whatever fails as a SEND races a login, the wholesaler can count all that 
       tasks.all(() => log_in("ann", 4, 1) + send("ann", []), () => ask("SEND ann k1 CONFIRM 1 yes"))
     })
 
-    power_loss()
-    start([])
+    restart_after(:power_loss)
     next_in = if heard.has("NEW 1 CONFIRM 1 yes") { 2 } else { 1 }
     expect log_in("ann", 4, next_in)[0].starts_with("WELCOME ")
   })
