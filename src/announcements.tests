@@ -1,7 +1,7 @@
 // The `out` of a login or a heartbeat announces the numbers below it, which then count as used.
 import tasks
 import server/scenarios { set_disk_fault }
-import ./scenes { log_in, log_in_office, restart_after, send, token, with_server }
+import ./scenes { log_in, log_in_office, log_in_on, restart_after, send, with_server }
 
 with scenarios
 
@@ -64,10 +64,7 @@ test "when a heartbeat races a login with a lower out, just one of them is accep
   with_server(() => {
     _ = log_in("ann", 1, 1)
     replies = simulate(only: [], () => {
-      tasks.all(
-        () => send("ann", ["HEARTBEAT 5 1"]),
-        () => send("second", ["LOGIN {token("ann")} 2 1"]),
-      )
+      tasks.all(() => send("ann", ["HEARTBEAT 5 1"]), () => log_in_on("second", "ann", 2, 1))
     })
 
     if replies.0 == ["BYE replaced", "(closed)"] {

@@ -2,7 +2,7 @@
 // as `NEW 2 ORDER 40` is of `NEW 2 ORDER 400 roses`, so only the line's ending makes it count.
 import server/scenarios { close, wait }
 import ./scenes {
-  log_in, log_in_office, post, queued, restart_after, send, send_text, token, with_server,
+  log_in, log_in_office, login_line, post, queued, restart_after, send, send_text, with_server,
 }
 
 with scenarios
@@ -73,7 +73,7 @@ test "wherever they pause, the rest is joined on, even if the server writes mean
 test "a cut login doesn't take over the session" {
   with_server(() => {
     _ = log_in("ann", 1, 1)
-    expect send_text("second", "LOGIN {token("ann")} 1 1") == []
+    expect send_text("second", login_line("ann", 1, 1)) == []
     interrupt("second", :hang_up)
     expect send("ann", ["HEARTBEAT 1 1"]) == ["HEARTBEAT 1 1"]
   })

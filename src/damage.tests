@@ -5,7 +5,10 @@ import server/rules
 import server/saved_state
 import server/saved_state_disk
 import server/scenarios { checkpoint, connect_to, main_host, send_sigterm, start }
-import ./scenes { ask, log_in, log_in_office, send, token, with_server }
+import ./scenes {
+  ask, log_in, log_in_office, login_line, office_port, send, send_all, token, wholesalers_port,
+  with_server,
+}
 import ./state { database }
 
 with scenarios
@@ -57,11 +60,7 @@ fn flipped(files: Files, at: Int) -> Files {
 fn with_journal(files: Files, scene: fn()) {
   sim.allow_panics(1_000)  // That's how the store stops a task at a row that it can't read.
   pairs = files.entry_list()
-  with_server(pairs.map(it => (it.key[..], it.value[..])), autostart: false, scene)
-}
-
-fn send_all(connection: Str, lines: [Text]) -> List<Text> {
-  send(connection, lines.map(line => line[..]))
+  with_server(pairs.map(it => (it.key.trim_prefix("data/"), it.value[..])), autostart: false, scene)
 }
 
 // Long rows give each table parts of the file to itself.
@@ -96,7 +95,7 @@ data Call { port: net.Port, opening: List<Text>, replies: List<Text>, lines: Lis
 
 fn from_office(line: Text) -> Call {
   Call {
-    port: 7001,
+    port: office_port,
     opening: ["LOGIN {token("office")}", "ACK 0"],
     replies: ["WELCOME", "REFUSED not-fetched"],
     lines: [line],
@@ -105,8 +104,8 @@ fn from_office(line: Text) -> Call {
 
 fn from_ann(receipt: Int, lines: List<Text>) -> Call {
   Call {
-    port: 8090,
-    opening: ["LOGIN {token("ann")} 203 {receipt}", "HEARTBEAT 203 {receipt + 30}"],
+    port: wholesalers_port,
+    opening: [login_line("ann", 203, receipt), "HEARTBEAT 203 {receipt + 30}"],
     replies: ["WELCOME 200 201", "RESEND 201 201", "HEARTBEAT 200 201", "RESEND 201 201"],
     lines,
   }

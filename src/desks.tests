@@ -2,7 +2,8 @@
 import tasks
 import server/scenarios { wait }
 import ./scenes {
-  ask, log_in, log_in_office, queue_four, restart_after, send, start_with_wholesalers, with_server,
+  ask, log_in, log_in_office, queue_four, restart_after, send, send_orders, start_with_wholesalers,
+  with_server,
 }
 
 with scenarios
@@ -20,10 +21,6 @@ fn with_desks(scene: fn()) {
     log_in_office()
     scene()
   })
-}
-
-fn queue_orders(name: Str, first: Int, count: Size) {
-  _ = send(name, List.filled_by(count, i => "NEW {first + i} ORDER roses").map(line => line[..]))
 }
 
 // Ann's items, as long as their ids are their numbers.
@@ -172,7 +169,7 @@ test "a fetch with no name waits once the desks have taken everything" {
 
 test "a fetch by name has pages of its own, however many of the others' items are waiting" {
   with_desks(() => {
-    queue_orders("ann", 1, 300)
+    send_orders("ann", 300)
     _ = send("bo", ["NEW 1 ORDER 5 palms"])
     expect ask("FETCH 0 bo") == ["ITEMS 1", "301 bo 1 ORDER 5 palms"]
 
@@ -186,7 +183,7 @@ test "a fetch by name has pages of its own, however many of the others' items ar
 
 test "a later id doesn't acknowledge an earlier fetch's full page, or what lies past it" {
   with_desks(() => {
-    queue_orders("ann", 1, 300)
+    send_orders("ann", 300)
     _ = send("bo", ["NEW 1 ORDER 5 palms"])
     _ = send("office", [each("FETCH 0", "FETCH 0 ann"), "FETCH 0 bo"])
     expect ask("ACK 301") == ["ACKED 301"]
@@ -202,7 +199,7 @@ test "a fetch with no name fills its page, past the items that a desk has taken"
     var left = List<Text>()
     for turn, name in ["cy", "bo", "ann", "bo", "cy", "ann"] {
       first = turn / 3 * 100 + 1
-      queue_orders(name, first, 100)
+      send_orders(name, 100, first)
       if name == "bo" { continue }
       left += List.filled_by(100, i => "{turn * 100 + i + 1} {name} {first + i} ORDER roses")
     }

@@ -1,6 +1,6 @@
 // One morning, in which the office follows each order from the queue to its receipt.
 import server/scenarios
-import ./scenes { ask, log_in, log_in_office, restart_after, send, token, with_server }
+import ./scenes { ask, log_in, log_in_office, log_in_on, restart_after, send, with_server }
 
 with scenarios
 
@@ -50,7 +50,7 @@ fn take_anns_receipts() {
   expect ask("OPEN ann 0")
     == ["ORDERS 2", "2 declined ORDER 60 lilies", "4 unanswered ORDER 10 ferns"]
 
-  expect send("second", ["LOGIN {token("ann")} 5 4"]) == ["WELCOME 4 5"]
+  expect log_in_on("second", "ann", 5, 4) == ["WELCOME 4 5"]
   expect send("ann", []) == ["BYE replaced", "(closed)"]
   expect ask("SESSIONS")[1] == "ann online 1 0 0 0"
   expect ask("SEND ann c DECLINE 1 x") == ["REFUSED already-answered 2"]

@@ -1,6 +1,6 @@
 // A disk that fills up as a real one does, so the store still has the room that it set aside.
 import server/scenarios { main_host, wait }
-import ./scenes { ask, log_in, log_in_office, queued, send, with_server }
+import ./scenes { ask, log_in, log_in_office, queued, send, send_orders, with_server }
 
 with scenarios
 
@@ -22,7 +22,7 @@ test "when the disk is full, the office can still take every order that was acce
   with_server(() => {
     // That's more than one fetch shows, and the heartbeat tells Ann that she can forget them.
     _ = log_in("ann", 1, 1)
-    _ = send("ann", List.filled_by(300, i => "NEW {i + 1} ORDER roses").map(line => line[..]))
+    send_orders("ann", 300)
     expect send("ann", ["HEARTBEAT 301 1"]) == ["HEARTBEAT 1 301"]
     fill_disk()
 

@@ -1,6 +1,9 @@
 // Starting, stopping and signing in.
 import server/scenarios { checkpoint, connect_to, send_sigterm }
-import ./scenes { log_in, log_in_office, queued, send, start_with_wholesalers, token, with_server }
+import ./scenes {
+  log_in, log_in_office, login_line, office_port, queued, send, start_with_wholesalers, token,
+  with_server,
+}
 
 with scenarios
 
@@ -14,7 +17,7 @@ test "a wholesaler logs in and out" {
 test "a connection has to begin with a login that has a valid token" {
   with_server(() => {
     expect log_in("eve", 1, 1) == ["BYE denied", "(closed)"]
-    expect send("a", ["HELLO", "LOGIN {token("ann")} 1 1"]) == ["BYE malformed", "(closed)"]
+    expect send("a", ["HELLO", login_line("ann", 1, 1)]) == ["BYE malformed", "(closed)"]
     expect send("b", ["x".repeat(2_049)]) == ["BYE too-long", "(closed)"]
   })
 }
@@ -22,7 +25,7 @@ test "a connection has to begin with a login that has a valid token" {
 test "a token only works at its own port" {
   with_server(() => {
     expect log_in("office", 1, 1) == ["BYE denied", "(closed)"]
-    connect_to("ann", 7001)
+    connect_to("ann", office_port)
     expect send("ann", ["LOGIN {token("ann")}"]) == ["BYE denied", "(closed)"]
   })
 }
@@ -32,7 +35,7 @@ test "the office's commands need the office's login" {
     command =
       each("FETCH 0", "FETCH 0 ann", "ACK 0", "SEND bo a ORDER buckets", "OPEN ann 0", "SESSIONS")
     _ = log_in("ann", 1, 1)
-    connect_to("eve", 7001)
+    connect_to("eve", office_port)
     for name in ["ann", "eve"] {
       expect send(name, [command]) == ["BYE malformed", "(closed)"]
     }

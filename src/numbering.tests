@@ -1,7 +1,7 @@
 // A wholesaler that sends any numbers at all, right or wrong, and a model of which lines end its
 // connection. The model is written from the protocol's rules, and calls none of the server's code.
 import server/scenarios
-import ./scenes { log_in, restart_after, send, token, with_server }
+import ./scenes { log_in, log_in_on, restart_after, send, with_server }
 
 with scenarios
 
@@ -106,8 +106,7 @@ fn Model.play(edit self, step: Step) -> Bool {
 fn Model.expect_same_first_unused(self) {
   unused = @first_unused()
   if unused == 1 { return }
-  expect send("old copy", ["LOGIN {token("ann")} {unused - 1} 1"])
-    == ["BYE too-low {unused}", "(closed)"]
+  expect log_in_on("old copy", "ann", unused - 1, 1) == ["BYE too-low {unused}", "(closed)"]
 }
 
 test "whatever numbers a wholesaler sends, the server uses up just those that it accepts" (

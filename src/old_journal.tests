@@ -8,8 +8,7 @@ with scenarios
 const journal = embed "../test/old_journal/"
 
 test "an old journal opens, and its session keeps the numbers that have arrived" {
-  files = journal.map(((name, bytes)) => ("data/{name}", bytes))
-  with_server(files.map(file => (file.0[..], file.1)), () => {
+  with_server(journal, () => {
     expect log_in("ann", 20270108, 1) == ["BYE too-low 20270109", "(closed)"]
     expect log_in("ann", 20270109, 1) == ["WELCOME 1 1", "RESEND 1 20270107"]
     expect send("ann", ["GAP 1 20270107", "HEARTBEAT 20270109 1"]) == ["HEARTBEAT 1 20270109"]

@@ -13,11 +13,6 @@ with scenarios
 
 const journal = embed "../test/journal_before_receipts/"
 
-fn with_old_journal(autostart: Bool = true, scene: fn()) {
-  files = journal.map(((name, bytes)) => ("data/{name}", bytes))
-  with_server(files.map(file => (file.0[..], file.1)), autostart, scene)
-}
-
 fn expect_old_orders() {
   log_in_office()
   expect ask("OPEN ann 0")
@@ -28,7 +23,7 @@ fn expect_old_orders() {
 }
 
 test "an old journal's first confirmations are answers, which the next login receives" {
-  with_old_journal(() => {
+  with_server(journal, () => {
     expect_old_orders()
     expect ask("SEND ann b CONFIRM 1 again") == ["SENT 2"]
     expect log_in("ann", 3, 2) == ["WELCOME 3 3"]
@@ -44,7 +39,7 @@ test "an old journal's first confirmations are answers, which the next login rec
 }
 
 test "the orders of a wholesaler that has no token at the first start are followed too" {
-  with_old_journal(autostart: false, () => {
+  with_server(journal, autostart: false, () => {
     start_with_wholesalers(["bo"])
     start_with_wholesalers(["ann", "bo"])
     expect_old_orders()
@@ -52,7 +47,7 @@ test "the orders of a wholesaler that has no token at the first start are follow
 }
 
 test "whatever fails in the first start on an old journal, a later one finishes the job" {
-  with_old_journal(autostart: false, () => {
+  with_server(journal, autostart: false, () => {
     simulate(() => start([]))
     restart_after(:power_loss)
     expect_old_orders()

@@ -12,11 +12,6 @@ with scenarios
 
 const journal = embed "../test/journal_before_names/"
 
-fn with_old_journal(scene: fn()) {
-  files = journal.map(((name, bytes)) => ("data/{name}", bytes))
-  with_server(files.map(file => (file.0[..], file.1)), autostart: false, scene)
-}
-
 fn expect_old_items() {
   log_in_office()
   items = ["2 ann 2 ORDER 60 lilies", "3 bo 1 ORDER 5 palms", "4 ann 3 DECLINE 7 no room"]
@@ -26,8 +21,7 @@ fn expect_old_items() {
 }
 
 test "an old journal's waiting items can be fetched and acknowledged by name" {
-  with_old_journal(() => {
-    start([])
+  with_server(journal, () => {
     expect_old_items()
     _ = log_in("bo", 4, 1)
     _ = send("bo", ["GAP 2 2"])
@@ -40,7 +34,7 @@ test "an old journal's waiting items can be fetched and acknowledged by name" {
 }
 
 test "the items of a wholesaler that has no token at the first start are found too" {
-  with_old_journal(() => {
+  with_server(journal, autostart: false, () => {
     start_with_wholesalers(["bo"])
     log_in_office()
     expect ask("FETCH 0 ann") == ["REFUSED unknown-wholesaler"]
@@ -50,7 +44,7 @@ test "the items of a wholesaler that has no token at the first start are found t
 }
 
 test "whatever fails in the first start on an old queue, a later one finishes the job" {
-  with_old_journal(() => {
+  with_server(journal, autostart: false, () => {
     simulate(() => start([]))
     restart_after(:power_loss)
     expect_old_items()

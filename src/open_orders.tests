@@ -1,6 +1,6 @@
 // What the office is shown of the orders that are open.
 import server/scenarios { set_disk_fault }
-import ./scenes { ask, log_in, log_in_office, send, with_server }
+import ./scenes { ask, log_in, log_in_office, send, send_orders, with_server }
 
 with scenarios
 
@@ -26,7 +26,7 @@ test "open orders come in pages, and listing them isn't a fetch" {
   with_server(() => {
     log_in_office()
     _ = log_in("ann", 1, 1)
-    _ = send("ann", List.filled_by(300, i => "NEW {i + 1} ORDER roses").map(line => line[..]))
+    send_orders("ann", 300)
 
     open = List.filled_by(300, i => "{i + 1} unanswered ORDER roses")
     expect ask("OPEN ann 0") == ["ORDERS 256"] + open[..256]

@@ -1,7 +1,7 @@
 // Any run of orders, fetches and acknowledgments at two desks, against a model that remembers each
 // desk's latest page. The model calls none of the server's code.
 import server/scenarios
-import ./scenes { log_in, log_in_office, restart_after, send, with_server }
+import ./scenes { log_in, log_in_office, restart_after, send, send_orders, with_server }
 
 with scenarios
 
@@ -35,7 +35,7 @@ fn Model.order(edit self, who: Who, count: Size) {
   first = @items.count(item => item.who == who) + 1
   for number in first..first + count { @items.push(Queued { id: @items.size + 1, who, number }) }
   _ = log_in(who.name, first, 1)
-  _ = send(who.name, List.filled_by(count, i => "NEW {first + i} ORDER x").map(line => line[..]))
+  send_orders(who.name, count, first)
 }
 
 // Returns the ids that were shown.
@@ -44,7 +44,7 @@ fn Model.expect_page(self, connection: Str, who: Who?) -> List<Int> {
   page = waiting.first_items(256)
   command = if who is some(one) { "FETCH 0 {one.name}" } else { "FETCH 0" }
   expect send(connection, [command])
-    == ["ITEMS {page.size}"] + page.map(it => "{it.id} {it.who.name} {it.number} ORDER x")
+    == ["ITEMS {page.size}"] + page.map(it => "{it.id} {it.who.name} {it.number} ORDER roses")
   page.map(item => item.id)
 }
 

@@ -2,7 +2,7 @@
 // orders.
 import tasks
 import server/scenarios { main_host, set_disk_fault, wait }
-import ./scenes { ask, log_in, log_in_office, restart_after, send, token, with_server }
+import ./scenes { ask, log_in, log_in_office, log_in_on, restart_after, send, with_server }
 
 with scenarios
 
@@ -58,10 +58,7 @@ test "a heartbeat that races a takeover is a receipt only if it's answered" {
   with_server(() => {
     answer_two_orders()
     (reply, _) = simulate(only: [], () => {
-      tasks.all(
-        () => send("ann", ["HEARTBEAT 3 3"]),
-        () => send("second", ["LOGIN {token("ann")} 3 1"]),
-      )
+      tasks.all(() => send("ann", ["HEARTBEAT 3 3"]), () => log_in_on("second", "ann", 3, 1))
     })
 
     expect open().size == if reply.has("HEARTBEAT 3 3") { 0 } else { 2 }

@@ -1,7 +1,9 @@
 // What the server does with the numbers that a wholesaler sends.
 import tasks
 import server/scenarios { wait }
-import ./scenes { log_in, log_in_office, offer, post, queued, restart_after, send, with_server }
+import ./scenes {
+  log_in, log_in_office, login_line, offer, post, queued, restart_after, send, with_server,
+}
 
 with scenarios
 
@@ -96,7 +98,7 @@ test "an order that arrives late on the old connection, as the new one repeats i
       only: [],
       () => tasks.all(
         () => send("ann", ["NEW 1 ORDER a"]),
-        () => send("second", ["LOGIN {scenes.token("ann")} 2 1", "REPEAT 1 ORDER a"]),
+        () => send("second", [login_line("ann", 2, 1), "REPEAT 1 ORDER a"]),
       ),
     )
     expect send("second", ["HEARTBEAT 2 1"]) == ["HEARTBEAT 1 2"]

@@ -3,7 +3,9 @@
 import tasks
 import time
 import server/scenarios { connect_to, move_clock }
-import ./scenes { log_in, log_in_office, post, restart_after, send, send_text, with_server }
+import ./scenes {
+  log_in, log_in_office, post, restart_after, send, send_text, wholesalers_port, with_server,
+}
 
 with scenarios
 
@@ -30,7 +32,7 @@ fn Wholesaler.connect(edit self, lines_until_drop: Int? = none) {
 // Whatever the server has sent since the last exchange is lost.
 fn Wholesaler.disconnect(edit self) {
   @is_connected = false
-  connect_to(@name, 8090)
+  connect_to(@name, wholesalers_port)
 }
 
 // Counts a line in either direction, and returns whether the connection lasts for it.

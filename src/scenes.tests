@@ -3,16 +3,16 @@ import time
 import server/scenarios { connect_to, kill, power_loss, send_sigterm, start, write_bytes }
 import ./main
 
-// The wholesalers are ann and bo. The disk starts with the given files.
-pub fn with_server(files: [(Str, [u8])] = [], autostart: Bool = true, scene: fn()) {
-  settings = [
-    "--listen",
-    "127.0.0.1:8090",
-    "--office",
-    "127.0.0.1:7001",
-    wholesalers_setting(usual_tokens(["ann", "bo"])),
-    "OFFICE_TOKEN={token("office")}",
-  ]
+pub const wholesalers_port = 8090  // A connection goes here unless it's told otherwise.
+pub const office_port = 7001
+pub const addresses: Text = "--listen 127.0.0.1:{wholesalers_port} --office 127.0.0.1:{office_port}"
+
+// The wholesalers are ann and bo. The journal's folder starts with the given files.
+pub fn with_server(journal: [(Str, [u8])] = [], autostart: Bool = true, scene: fn()) {
+  variables = [wholesalers_setting(usual_tokens(["ann", "bo"])), "OFFICE_TOKEN={token("office")}"]
+  settings = addresses.words().list() + variables.map(variable => variable[..])
+  placed = journal.map(((name, bytes)) => ("data/{name}", bytes))
+  files = placed.map(file => (file.0[..], file.1))
   scenarios.run(main.main, autostart, settings: settings, files: files, scene)
 }
 
@@ -50,6 +50,11 @@ pub fn send(connection: Str, lines: [Str]) -> List<Text> {
   send_text(connection, lines.map(line => "{line}\n").join(""))
 }
 
+// Like `send`, for a list of lines that the test has built.
+pub fn send_all(connection: Str, lines: [Text]) -> List<Text> {
+  send(connection, lines.map(line => line[..]))
+}
+
 // Like `send`, for text that may stop in the middle of a line.
 pub fn send_text(connection: Str, text: Str) -> List<Text> {
   reply = write_bytes(connection, text, 1s)
@@ -60,12 +65,26 @@ pub fn send_text(connection: Str, text: Str) -> List<Text> {
 
 // Drops the wholesaler's connection, if it has one, and logs in on a new one.
 pub fn log_in(name: Str, next_out: Int, next_in: Int) -> List<Text> {
-  connect_to(name, 8090)
-  send(name, ["LOGIN {token(name)} {next_out} {next_in}"])
+  log_in_on(name, name, next_out, next_in)
+}
+
+// Logs in on a connection that has a name of its own, so that the wholesaler's first stays open.
+pub fn log_in_on(connection: Str, name: Str, next_out: Int, next_in: Int) -> List<Text> {
+  connect_to(connection, wholesalers_port)
+  send(connection, [login_line(name, next_out, next_in)])
+}
+
+pub fn login_line(name: Str, next_out: Int, next_in: Int) -> Text {
+  "LOGIN {token(name)} {next_out} {next_in}"
+}
+
+// The wholesaler sends this many orders for roses at once, numbered from `first`.
+pub fn send_orders(name: Str, count: Size, first: Int = 1) {
+  _ = send_all(name, List.filled_by(count, i => "NEW {first + i} ORDER roses"))
 }
 
 pub fn log_in_office(connection: Str = "office") {
-  connect_to(connection, 7001)
+  connect_to(connection, office_port)
   expect send(connection, ["LOGIN {token("office")}"]) == ["WELCOME"]
 }
 

@@ -1,5 +1,7 @@
 import server/scenarios { close, set_disk_fault, wait }
-import ./scenes { ask, log_in, log_in_office, send, start_with_tokens, token, with_server }
+import ./scenes {
+  ask, log_in, log_in_office, log_in_on, send, start_with_tokens, token, with_server,
+}
 
 with scenarios
 
@@ -21,7 +23,7 @@ type End = logout | malformed | too_long | dropped | silent | disk_fails
 test "a wholesaler is offline once its connection has ended, in whatever way" {
   with_server(() => {
     _ = log_in("ann", 1, 1)
-    expect send("refused", ["LOGIN {token("ann")} 1 9"]) == ["BYE too-high 1", "(closed)"]
+    expect log_in_on("refused", "ann", 1, 9) == ["BYE too-high 1", "(closed)"]
     log_in_office()
     expect ask("SESSIONS") == ["SESSIONS 2", "ann online 0 0 0 0", "bo offline 0 0 0 0"]
 
@@ -46,7 +48,7 @@ test "the end of a connection that was replaced leaves its wholesaler online" {
   with_server(() => {
     log_in_office()
     _ = log_in("ann", 1, 1)
-    _ = simulate(only: [], () => send("second", ["LOGIN {token("ann")} 1 1"]))
+    _ = simulate(only: [], () => log_in_on("second", "ann", 1, 1))
     expect send("ann", []) == ["BYE replaced", "(closed)"]
     expect ask("SESSIONS")[1] == "ann online 0 0 0 0"
     close("second")

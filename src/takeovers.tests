@@ -1,7 +1,7 @@
 // What becomes of a connection that isn't being read, once its wholesaler logs in on another. All
 // wholesalers share the port's slots, so the server mustn't wait for it.
 import server/scenarios { set_disk_fault, wait, write_bytes }
-import ./scenes { log_in, log_in_office, post, send, token, with_server }
+import ./scenes { log_in, log_in_office, log_in_on, post, send, with_server }
 
 with scenarios
 
@@ -27,7 +27,7 @@ fn stall(lines: Str) {
 
 // If the server were still holding Ann's first connection, reading it would let more through.
 fn expect_takeover_to_free_connection(time_limit: Duration) {
-  expect send("second", ["LOGIN {token("ann")} 9 1"])[0].starts_with("WELCOME ")
+  expect log_in_on("second", "ann", 9, 1)[0].starts_with("WELCOME ")
   wait(time_limit)
   left = write_bytes("ann", "", 1s)
   expect left.is_closed()
@@ -90,7 +90,7 @@ test "a slow reader that hasn't been replaced gets all of its resend, and its go
     begin_trading()
     extra = each(0, 1)
     stall("RESEND 1 1\n".repeat(extra) + "LOGOUT\n")
-    expect send("refused", ["LOGIN {token("ann")} 1 1"]) == ["BYE too-low 2", "(closed)"]
+    expect log_in_on("refused", "ann", 1, 1) == ["BYE too-low 2", "(closed)"]
     _ = log_in("bo", 1, 1)
     wait(50s)
 

@@ -2,11 +2,9 @@
 import json
 import server/scenarios { connect_to, main_host, start, start_command }
 import ./main
-import ./scenes { send, token }
+import ./scenes { addresses, office_port, send, token }
 
 with scenarios
-
-const addresses = "--listen 127.0.0.1:8090 --office 127.0.0.1:7001"
 
 // The scene has to start the server itself.
 fn with_settings(wholesalers: Str, office_token: Str, scene: fn()) {
@@ -27,7 +25,7 @@ fn expect_refusal(setting: Str) {
 fn expect_logins(anns_token: Str, office_token: Str) {
   start(addresses.words().map(word => "{word}"))
   expect send("ann", ["LOGIN {anns_token} 1 1"]) == ["WELCOME 1 1"]
-  connect_to("office", 7001)
+  connect_to("office", office_port)
   expect send("office", ["LOGIN {office_token}"]) == ["WELCOME"]
 }
 
