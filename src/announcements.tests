@@ -22,7 +22,7 @@ test "the numbers that a login announces are still owed after a crash" {
   })
 }
 
-test "so are a heartbeat's, and every too-low gives the first unused number" {
+test "a heartbeat's announcement outlasts a crash, and every too-low gives the first unused number" {
   with_server(() => {
     _ = log_in("ann", 1, 1)
     expect send("ann", ["NEW 1 ORDER 400 roses", "HEARTBEAT 4 1"])

@@ -56,7 +56,7 @@ test "wherever a wholesaler's orders are cut, just the whole lines count" {
   })
 }
 
-test "wherever they pause, the rest is joined on, even if the server writes meanwhile" {
+test "wherever a wholesaler pauses, the rest is joined on, even if the server writes meanwhile" {
   with_server(() => {
     log_in_office()
     _ = log_in("ann", 1, 1)

@@ -107,7 +107,7 @@ test "a journal that has reached the limit on a file's size counts as a full dis
   })
 }
 
-test "no other receipt that can't be saved is answered" {
+test "an unsaved receipt gets BYE down in a login, with a new `out`, or after a disk error" {
   with_server(() => {
     answer_two_orders()
     (fault, is_login, next_out) = each<(scenarios.DiskFault, Bool, Int)>(

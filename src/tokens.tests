@@ -102,7 +102,7 @@ test "wherever a token is given, the server starts just if it's within the rule,
   })
 }
 
-test "a list that can't be read, or a token that would break its line, stops the server too" {
+test "a list that can't be read, or a token that would break its line, stops the server" {
   good = token("ann")
   wholesalers =
     each(good, "ann:{good},", "\{\"{good}\"", "ann:{good}\r", "\{\"a\\n{good}\":\"ann\"}")

@@ -1,3 +1,5 @@
+// The limit on how fast one address can guess at tokens.
+import net
 import server/scenarios { wait }
 import ./scenes { log_in, send, with_server }
 

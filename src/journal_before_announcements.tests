@@ -5,7 +5,7 @@ import ./scenes { log_in, log_in_office, send, with_server }
 
 with scenarios
 
-const journal = embed "../test/old_journal/"
+const journal = embed "../test/journal_before_announcements/"
 
 test "an old journal opens, and its session keeps the numbers that have arrived" {
   with_server(journal, () => {
