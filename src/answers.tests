@@ -12,6 +12,22 @@ fn take_order() {
   _ = send("ann", ["NEW 1 ORDER roses"])
 }
 
+test "the office can only confirm or decline an order that has reached its queue" {
+  with_server(() => {
+    verb = each("CONFIRM", "DECLINE")
+    log_in_office()
+    _ = log_in("ann", 1, 1)
+    _ = send("ann", ["NEW 1 ORDER roses", "NEW 2 CONFIRM 1 buckets", "NEW 4 ORDER lilies"])
+    for number in 2..=4 {
+      expect ask("SEND ann a {verb} {number} ok") == ["REFUSED no-such-order"]
+    }
+
+    expect ask("SEND bo a {verb} 1 ok") == ["REFUSED no-such-order"]
+    expect ask("SEND ann a {verb} 1 ok") == ["SENT 1"]
+    expect send("ann", []) == ["NEW 1 {verb} 1 ok"]
+  })
+}
+
 test "a second answer is refused with the number of the first, but a used key is judged first" {
   with_server(() => {
     take_order()

@@ -1,3 +1,5 @@
+// Numbering the office's messages, and ending its connection. Its other work is in answers.tests,
+// office_queue.tests, open_orders.tests and summary.tests.
 import tasks
 import server/scenarios { set_disk_fault, wait }
 import ./scenes { ask, log_in, log_in_office, restart_after, send, with_server }
@@ -50,80 +52,6 @@ test "desks that send at once get different numbers, unless they use the same ke
   })
 }
 
-test "an item is shown until it's acknowledged, through a power failure" {
-  with_server(() => {
-    for name in ["ann", "bo"] { _ = log_in(name, 1, 1) }
-    _ = send("ann", ["NEW 2 ORDER lilies"])
-    _ = send("bo", ["NEW 1 ORDER tulips"])
-    _ = send("ann", ["REPEAT 1 ORDER roses"])
-
-    log_in_office()
-    items = ["1 bo 1 ORDER tulips", "2 ann 1 ORDER roses", "3 ann 2 ORDER lilies"]
-    for _ in 0..2 {
-      expect ask("FETCH 0") == ["ITEMS 3", items[0], items[1], items[2]]
-    }
-
-    expect ask("ACK 2") == ["ACKED 2"]
-
-    restart_after(:power_loss)
-    log_in_office()
-    expect ask("ACK 1") == ["REFUSED not-fetched"]
-    expect ask("FETCH 0") == ["ITEMS 1", items[2]]
-  })
-}
-
-test "the office can't acknowledge an item that it hasn't fetched" {
-  with_server(() => {
-    log_in_office()
-    _ = log_in("ann", 1, 1)
-    _ = send("ann", ["NEW 1 ORDER roses"])
-    _ = ask("FETCH 0")
-    _ = send("ann", ["NEW 2 ORDER lilies"])
-    expect ask("ACK 2") == ["REFUSED not-fetched"]
-    expect ask("FETCH 0")[0] == "ITEMS 2"
-  })
-}
-
-test "a fetch waits for an item, for as long as it was asked to" {
-  with_server(() => {
-    log_in_office()
-    _ = log_in("ann", 1, 1)
-    expect ask("FETCH 5") == []
-    wait(5s)
-    expect send("office", []) == ["ITEMS 0"]
-
-    expect ask("FETCH 60") == []
-    _ = send("ann", ["NEW 1 ORDER roses"])
-    expect send("office", []) == ["ITEMS 1", "1 ann 1 ORDER roses"]
-  })
-}
-
-test "the office can only confirm or decline an order that has reached its queue" {
-  with_server(() => {
-    verb = each("CONFIRM", "DECLINE")
-    log_in_office()
-    _ = log_in("ann", 1, 1)
-    _ = send("ann", ["NEW 1 ORDER roses", "NEW 2 CONFIRM 1 buckets", "NEW 4 ORDER lilies"])
-    for number in 2..=4 {
-      expect ask("SEND ann a {verb} {number} ok") == ["REFUSED no-such-order"]
-    }
-
-    expect ask("SEND bo a {verb} 1 ok") == ["REFUSED no-such-order"]
-    expect ask("SEND ann a {verb} 1 ok") == ["SENT 1"]
-    expect send("ann", []) == ["NEW 1 {verb} 1 ok"]
-  })
-}
-
-test "a logout or a malformed line ends the office's connection, and later lines aren't run" {
-  with_server(() => {
-    log_in_office()
-    (line, goodbye) =
-      each(("LOGOUT", "BYE logout"), ("HELLO", "BYE malformed"), ("FETCH 61", "BYE malformed"))
-    expect send("office", [line, "SEND ann a ORDER buckets"]) == [goodbye, "(closed)"]
-    expect log_in("ann", 1, 1) == ["WELCOME 1 1"]
-  })
-}
-
 test "nobody hears of a message before it's on disk, even through a retry of its key" {
   with_server(() => {
     for desk in ["office", "second"] { log_in_office(desk) }
@@ -138,5 +66,15 @@ test "nobody hears of a message before it's on disk, even through a retry of its
     wait(30s)
     expect send("second", []) == [reply]
     expect send("ann", []) == ["NEW 1 ORDER buckets"]
+  })
+}
+
+test "a logout or a malformed line ends the office's connection, and later lines aren't run" {
+  with_server(() => {
+    log_in_office()
+    (line, goodbye) =
+      each(("LOGOUT", "BYE logout"), ("HELLO", "BYE malformed"), ("FETCH 61", "BYE malformed"))
+    expect send("office", [line, "SEND ann a ORDER buckets"]) == [goodbye, "(closed)"]
+    expect log_in("ann", 1, 1) == ["WELCOME 1 1"]
   })
 }

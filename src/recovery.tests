@@ -4,7 +4,8 @@ import tasks
 import time
 import server/scenarios { connect_to, move_clock }
 import ./scenes {
-  log_in, log_in_office, post, restart_after, send, send_text, wholesalers_port, with_server,
+  empty_queue, log_in, log_in_office, post, restart_after, send, send_text, wholesalers_port,
+  with_server,
 }
 
 with scenarios
@@ -122,17 +123,6 @@ fn now() -> Moment { Moment.from_ms(scenarios.checkpoint().at) }
 fn has_expired(message: Str, at: Moment) -> Bool {
   ["OFFER", expires, ..] = message.words().list()[..] else return false
   (time.parse(expires) else panic("an offer has no time")) <= at
-}
-
-// Fetches and acknowledges what's in the queue, and returns each item without its id.
-fn empty_queue() -> List<Text> {
-  lines = send("office", ["FETCH 0"])
-  if lines.size > 1 {
-    id = lines[lines.size - 1].cut(' ').0
-    expect send("office", ["ACK {id}"]) == ["ACKED {id}"]
-  }
-
-  lines[1..].map(line => line.words().list()[1..].join(" "))
 }
 
 // Whether the items have all that this wholesaler sent, once and in order, apart from the offers
@@ -377,20 +367,5 @@ test "whatever fails, a number that anyone has seen keeps its message" {
     ann.connect()
     expect ann.received.sorted() == ["ORDER a", "ORDER b"]
     if seen.has("SENT 1") or seen.has("NEW 1 ORDER a") { expect ann.received[0] == "ORDER a" }
-  })
-}
-
-test "whatever fails, an acknowledgment that was answered holds, and takes no other order" {
-  with_server(() => {
-    log_in_office()
-    _ = log_in("ann", 1, 1)
-    _ = send("ann", ["NEW 1 ORDER a", "NEW 2 ORDER b"])
-    _ = send("office", ["FETCH 0"])
-    reply = simulate(() => send("office", ["ACK 1"]))
-
-    log_in_office()
-    left = empty_queue()
-    was_dropped = left == ["ann 1 ORDER a", "ann 2 ORDER b"]
-    expect left == ["ann 2 ORDER b"] or (was_dropped and not reply.has("ACKED 1"))
   })
 }

@@ -106,6 +106,17 @@ pub fn queue_four() {
 // The items that the office is shown.
 pub fn queued() -> List<Text> { copy send("office", ["FETCH 0"])[1..] }
 
+// Fetches and acknowledges what's in the queue, and returns each item without its id.
+pub fn empty_queue() -> List<Text> {
+  lines = send("office", ["FETCH 0"])
+  if lines.size > 1 {
+    id = lines[lines.size - 1].cut(' ').0
+    expect send("office", ["ACK {id}"]) == ["ACKED {id}"]
+  }
+
+  lines[1..].map(line => line.words().list()[1..].join(" "))
+}
+
 // The words of an offer that expires this long from now.
 pub fn offer(life: Duration, details: Str) -> Text {
   "OFFER {time.format(Moment.from_ms(scenarios.checkpoint().at) + life)} {details}"

@@ -1,3 +1,4 @@
+// What `SESSIONS` shows of each wholesaler.
 import server/scenarios { close, set_disk_fault, wait }
 import ./scenes {
   ask, log_in, log_in_office, log_in_on, send, start_with_tokens, token, with_server,

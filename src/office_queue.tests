@@ -1,9 +1,9 @@
-// Desks that each fetch one wholesaler's items.
+// Fetching and acknowledging the queue's items. A desk is one of the office's connections.
 import tasks
 import server/scenarios { wait }
 import ./scenes {
-  ask, log_in, log_in_office, queue_four, restart_after, send, send_orders, start_with_wholesalers,
-  with_server,
+  ask, empty_queue, log_in, log_in_office, queue_four, restart_after, send, send_orders,
+  start_with_wholesalers, with_server,
 }
 
 with scenarios
@@ -28,6 +28,8 @@ fn anns_page(first: Int, count: Size) -> List<Text> {
   ["ITEMS {count}"] + List.filled_by(count, i => "{first + i} ann {first + i} ORDER roses")
 }
 
+// ## Fetching
+
 test "a fetch by name shows just that wholesaler's items, with the queue's ids" {
   with_desks(() => {
     queue_four()
@@ -44,6 +46,142 @@ test "a fetch by name shows just that wholesaler's items, with the queue's ids" 
     restart_after(:kill)
     log_in_office()
     expect ask("FETCH 0") == ["ITEMS 2", palms, no_room]
+  })
+}
+
+test "a fetch by name has pages of its own, however many of the others' items are waiting" {
+  with_desks(() => {
+    send_orders("ann", 300)
+    _ = send("bo", ["NEW 1 ORDER 5 palms"])
+    expect ask("FETCH 0 bo") == ["ITEMS 1", "301 bo 1 ORDER 5 palms"]
+
+    log_in_office()
+    expect ask("FETCH 0 ann") == anns_page(1, 256)
+    expect ask("ACK 257") == ["REFUSED not-fetched"]
+    expect ask("ACK 256") == ["ACKED 256"]
+    expect ask("FETCH 0 ann") == anns_page(257, 44)
+  })
+}
+
+test "a fetch with no name fills its page, past the items that a desk has taken" {
+  with_desks(() => {
+    _ = log_in("cy", 1, 1)
+    var left = List<Text>()
+    for turn, name in ["cy", "bo", "ann", "bo", "cy", "ann"] {
+      first = turn / 3 * 100 + 1
+      send_orders(name, 100, first)
+      if name == "bo" { continue }
+      left += List.filled_by(100, i => "{turn * 100 + i + 1} {name} {first + i} ORDER roses")
+    }
+
+    _ = send("office", ["FETCH 0 bo", "ACK 400"])
+    expect ask("FETCH 0")[1..] == left[..256]
+    expect ask("ACK 456") == ["ACKED 456"]
+    expect ask("FETCH 0")[1..] == left[256..]
+  })
+}
+
+test "a fetch for a name with no token is refused at once, and a malformed one ends the connection" {
+  with_desks(() => {
+    expect ask("FETCH 60 di") == ["REFUSED unknown-wholesaler"]
+    line = each("FETCH 61 ann", "FETCH ann", "FETCH 0 ann bo", "FETCH 0 ann ", "FETCH 0 ")
+    expect ask(line) == ["BYE malformed", "(closed)"]
+  })
+}
+
+// ## Waiting for items
+
+test "a fetch waits for an item, for as long as it was asked to" {
+  with_server(() => {
+    log_in_office()
+    _ = log_in("ann", 1, 1)
+    expect ask("FETCH 5") == []
+    wait(5s)
+    expect send("office", []) == ["ITEMS 0"]
+
+    expect ask("FETCH 60") == []
+    _ = send("ann", ["NEW 1 ORDER roses"])
+    expect send("office", []) == ["ITEMS 1", "1 ann 1 ORDER roses"]
+  })
+}
+
+test "a fetch by name waits for an item of that wholesaler's" {
+  with_desks(() => {
+    expect ask("FETCH 30 bo") == []
+    _ = send("ann", ["NEW 1 ORDER 400 roses"])
+    expect send("office", []) == []
+    _ = send("bo", ["NEW 2 ORDER 9 ferns"])
+    expect send("office", []) == []
+    _ = send("bo", ["REPEAT 1 ORDER 5 palms"])
+    expect send("office", []) == ["ITEMS 2", "2 bo 1 ORDER 5 palms", "3 bo 2 ORDER 9 ferns"]
+
+    began = scenarios.checkpoint().at
+    var reply = ask("FETCH 1 cy")
+    if reply.is_empty() { reply = send("office", []) }
+    expect reply == ["ITEMS 0"] and scenarios.checkpoint().at - began >= 1_000
+  })
+}
+
+test "other desks' work neither shortens nor lengthens a wait, and the next command ends it" {
+  with_desks(() => {
+    log_in_office("desk")
+    began = scenarios.checkpoint().at
+    expect send("desk", ["FETCH 60 cy"]) == []
+    queue_four()
+    _ = send("office", ["FETCH 0 ann", "ACK 2", "FETCH 0", "ACK 4"])
+    wait(58s - Duration.from_ms(scenarios.checkpoint().at - began))
+    expect send("desk", []) == []
+    wait(2s)
+    expect send("desk", []) == ["ITEMS 0"]
+
+    expect send("desk", ["FETCH 60 ann"]) == []
+    expect send("desk", ["ACK 0"]) == ["ITEMS 0", "REFUSED not-fetched"]
+  })
+}
+
+test "a fetch with no name waits once the desks have taken everything" {
+  with_desks(() => {
+    queue_four()
+    _ = send("office", ["FETCH 0 ann", "ACK 4", "FETCH 0 bo", "ACK 3"])
+    expect ask("FETCH 30") == []
+    _ = send("bo", ["NEW 2 ORDER 9 ferns"])
+    expect send("office", []) == ["ITEMS 1", "5 bo 2 ORDER 9 ferns"]
+  })
+}
+
+// ## Acknowledging
+
+test "an item is shown until it's acknowledged, through a power failure" {
+  with_server(() => {
+    for name in ["ann", "bo"] { _ = log_in(name, 1, 1) }
+    _ = send("ann", ["NEW 2 ORDER lilies"])
+    _ = send("bo", ["NEW 1 ORDER tulips"])
+    _ = send("ann", ["REPEAT 1 ORDER roses"])
+
+    log_in_office()
+    items = ["1 bo 1 ORDER tulips", "2 ann 1 ORDER roses", "3 ann 2 ORDER lilies"]
+    for _ in 0..2 {
+      expect ask("FETCH 0") == ["ITEMS 3", items[0], items[1], items[2]]
+    }
+
+    expect ask("ACK 2") == ["ACKED 2"]
+
+    restart_after(:power_loss)
+    log_in_office()
+    expect ask("ACK 1") == ["REFUSED not-fetched"]
+    expect ask("FETCH 0") == ["ITEMS 1", items[2]]
+  })
+}
+
+test "the office can't acknowledge an item that it hasn't fetched" {
+  with_server(() => {
+    log_in_office()
+    _ = log_in("ann", 1, 1)
+    _ = send("ann", ["NEW 1 ORDER roses"])
+    _ = ask("FETCH 0")
+    _ = send("ann", ["NEW 2 ORDER lilies"])
+    expect ask("ACK 2") == ["REFUSED not-fetched"]
+    expect ask("FETCH 0")[0] == "ITEMS 2"
   })
 }
 
@@ -123,64 +261,6 @@ test "a desk that reconnects is refused until it fetches, even if another has ta
   })
 }
 
-test "a fetch by name waits for an item of that wholesaler's" {
-  with_desks(() => {
-    expect ask("FETCH 30 bo") == []
-    _ = send("ann", ["NEW 1 ORDER 400 roses"])
-    expect send("office", []) == []
-    _ = send("bo", ["NEW 2 ORDER 9 ferns"])
-    expect send("office", []) == []
-    _ = send("bo", ["REPEAT 1 ORDER 5 palms"])
-    expect send("office", []) == ["ITEMS 2", "2 bo 1 ORDER 5 palms", "3 bo 2 ORDER 9 ferns"]
-
-    began = scenarios.checkpoint().at
-    var reply = ask("FETCH 1 cy")
-    if reply.is_empty() { reply = send("office", []) }
-    expect reply == ["ITEMS 0"] and scenarios.checkpoint().at - began >= 1_000
-  })
-}
-
-test "other desks' work neither shortens nor lengthens a wait, and the next command ends it" {
-  with_desks(() => {
-    log_in_office("desk")
-    began = scenarios.checkpoint().at
-    expect send("desk", ["FETCH 60 cy"]) == []
-    queue_four()
-    _ = send("office", ["FETCH 0 ann", "ACK 2", "FETCH 0", "ACK 4"])
-    wait(58s - Duration.from_ms(scenarios.checkpoint().at - began))
-    expect send("desk", []) == []
-    wait(2s)
-    expect send("desk", []) == ["ITEMS 0"]
-
-    expect send("desk", ["FETCH 60 ann"]) == []
-    expect send("desk", ["ACK 0"]) == ["ITEMS 0", "REFUSED not-fetched"]
-  })
-}
-
-test "a fetch with no name waits once the desks have taken everything" {
-  with_desks(() => {
-    queue_four()
-    _ = send("office", ["FETCH 0 ann", "ACK 4", "FETCH 0 bo", "ACK 3"])
-    expect ask("FETCH 30") == []
-    _ = send("bo", ["NEW 2 ORDER 9 ferns"])
-    expect send("office", []) == ["ITEMS 1", "5 bo 2 ORDER 9 ferns"]
-  })
-}
-
-test "a fetch by name has pages of its own, however many of the others' items are waiting" {
-  with_desks(() => {
-    send_orders("ann", 300)
-    _ = send("bo", ["NEW 1 ORDER 5 palms"])
-    expect ask("FETCH 0 bo") == ["ITEMS 1", "301 bo 1 ORDER 5 palms"]
-
-    log_in_office()
-    expect ask("FETCH 0 ann") == anns_page(1, 256)
-    expect ask("ACK 257") == ["REFUSED not-fetched"]
-    expect ask("ACK 256") == ["ACKED 256"]
-    expect ask("FETCH 0 ann") == anns_page(257, 44)
-  })
-}
-
 test "a later id doesn't acknowledge an earlier fetch's full page, or what lies past it" {
   with_desks(() => {
     send_orders("ann", 300)
@@ -190,32 +270,6 @@ test "a later id doesn't acknowledge an earlier fetch's full page, or what lies 
     expect ask("FETCH 0") == anns_page(1, 256)
     expect ask("ACK 256") == ["ACKED 256"]
     expect ask("FETCH 0") == anns_page(257, 44)
-  })
-}
-
-test "a fetch with no name fills its page, past the items that a desk has taken" {
-  with_desks(() => {
-    _ = log_in("cy", 1, 1)
-    var left = List<Text>()
-    for turn, name in ["cy", "bo", "ann", "bo", "cy", "ann"] {
-      first = turn / 3 * 100 + 1
-      send_orders(name, 100, first)
-      if name == "bo" { continue }
-      left += List.filled_by(100, i => "{turn * 100 + i + 1} {name} {first + i} ORDER roses")
-    }
-
-    _ = send("office", ["FETCH 0 bo", "ACK 400"])
-    expect ask("FETCH 0")[1..] == left[..256]
-    expect ask("ACK 456") == ["ACKED 456"]
-    expect ask("FETCH 0")[1..] == left[256..]
-  })
-}
-
-test "a fetch for a name with no token is refused at once, and a malformed one ends the connection" {
-  with_desks(() => {
-    expect ask("FETCH 60 di") == ["REFUSED unknown-wholesaler"]
-    line = each("FETCH 61 ann", "FETCH ann", "FETCH 0 ann bo", "FETCH 0 ann ", "FETCH 0 ")
-    expect ask(line) == ["BYE malformed", "(closed)"]
   })
 }
 
@@ -233,5 +287,20 @@ test "desks that acknowledge at once, as more arrives, each take just what they 
     replies = List.filled_by(lines.size, at => prompt[at] + send(lines[at].0, []))
     expect replies == [["ACKED 4"], ["ACKED 2"], ["ACKED 1"], []]
     expect ask("FETCH 0") == ["ITEMS 2", palms, "5 ann 4 ORDER 9 ferns"]
+  })
+}
+
+test "whatever fails, an acknowledgment that was answered holds, and takes no other order" {
+  with_server(() => {
+    log_in_office()
+    _ = log_in("ann", 1, 1)
+    _ = send("ann", ["NEW 1 ORDER a", "NEW 2 ORDER b"])
+    _ = send("office", ["FETCH 0"])
+    reply = simulate(() => send("office", ["ACK 1"]))
+
+    log_in_office()
+    left = empty_queue()
+    was_dropped = left == ["ann 1 ORDER a", "ann 2 ORDER b"]
+    expect left == ["ann 2 ORDER b"] or (was_dropped and not reply.has("ACKED 1"))
   })
 }
