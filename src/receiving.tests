@@ -1,9 +1,7 @@
 // What the server does with the numbers that a wholesaler sends.
 import tasks
 import server/scenarios { wait }
-import ./scenes {
-  log_in, log_in_office, login_line, offer, post, queued, restart_after, send, with_server,
-}
+import ./scenes { log_in, log_in_office, offer, post, queued, restart_after, send, with_server }
 
 with scenarios
 
@@ -88,21 +86,5 @@ test "a wholesaler that's silent for a minute is dropped, whatever it's sent" {
     expect send("ann", []) == ["NEW 1 ORDER buckets"]
     wait(11s)
     expect send("ann", []) == ["BYE silent", "(closed)"]
-  })
-}
-
-test "an order that arrives late on the old connection, as the new one repeats it, is queued once" {
-  with_server(() => {
-    _ = log_in("ann", 1, 1)
-    _ = simulate(
-      only: [],
-      () => tasks.all(
-        () => send("ann", ["NEW 1 ORDER a"]),
-        () => send("second", [login_line("ann", 2, 1), "REPEAT 1 ORDER a"]),
-      ),
-    )
-    expect send("second", ["HEARTBEAT 2 1"]) == ["HEARTBEAT 1 2"]
-    log_in_office()
-    expect queued() == ["1 ann 1 ORDER a"]
   })
 }

@@ -1,7 +1,7 @@
 // What a wholesaler is sent, as it happens and in a resend.
 import tasks
 import server/scenarios { close, wait }
-import ./scenes { log_in, log_in_office, log_in_on, offer, post, restart_after, send, with_server }
+import ./scenes { log_in, log_in_office, offer, post, restart_after, send, with_server }
 
 with scenarios
 
@@ -44,20 +44,6 @@ test "resends of several pages are finished in turn, even after a logout" {
     repeats = List.filled_by(600, i => "REPEAT {i + 1} ORDER {i}")
     expect send("ann", ["RESEND 1 600", "RESEND 7 7", "LOGOUT"])
       == repeats + ["REPEAT 7 ORDER 6", "BYE logout", "(closed)"]
-  })
-}
-
-test "a second login takes over the session, unless it's refused" {
-  with_server(() => {
-    log_in_office()
-    _ = log_in("ann", 1, 1)
-    expect log_in_on("refused", "ann", 1, 9) == ["BYE too-high 1", "(closed)"]
-    expect send("ann", []) == []
-
-    expect log_in_on("second", "ann", 1, 1) == ["WELCOME 1 1"]
-    expect send("ann", []) == ["BYE replaced", "(closed)"]
-    post("ann", "ORDER buckets")
-    expect send("second", []) == ["NEW 1 ORDER buckets"]
   })
 }
 

@@ -1,9 +1,42 @@
-// What becomes of a connection that isn't being read, once its wholesaler logs in on another. All
-// wholesalers share the port's slots, so the server mustn't wait for it.
+// What becomes of a connection once its wholesaler logs in on another.
+import tasks
 import server/scenarios { set_disk_fault, wait, write_bytes }
-import ./scenes { log_in, log_in_office, log_in_on, post, send, with_server }
+import ./scenes { log_in, log_in_office, log_in_on, login_line, post, queued, send, with_server }
 
 with scenarios
+
+test "a second login takes over the session, unless it's refused" {
+  with_server(() => {
+    log_in_office()
+    _ = log_in("ann", 1, 1)
+    expect log_in_on("refused", "ann", 1, 9) == ["BYE too-high 1", "(closed)"]
+    expect send("ann", []) == []
+
+    expect log_in_on("second", "ann", 1, 1) == ["WELCOME 1 1"]
+    expect send("ann", []) == ["BYE replaced", "(closed)"]
+    post("ann", "ORDER buckets")
+    expect send("second", []) == ["NEW 1 ORDER buckets"]
+  })
+}
+
+test "an order that arrives late on the old connection, as the new one repeats it, is queued once" {
+  with_server(() => {
+    _ = log_in("ann", 1, 1)
+    _ = simulate(
+      only: [],
+      () => tasks.all(
+        () => send("ann", ["NEW 1 ORDER a"]),
+        () => send("second", [login_line("ann", 2, 1), "REPEAT 1 ORDER a"]),
+      ),
+    )
+    expect send("second", ["HEARTBEAT 2 1"]) == ["HEARTBEAT 1 2"]
+    log_in_office()
+    expect queued() == ["1 ann 1 ORDER a"]
+  })
+}
+
+// ## A connection that isn't being read
+// All wholesalers share the port's slots, so the server mustn't wait for it.
 
 const socket_capacity = 64 << 10  // A scene's sends wait once this much is unread.
 
