@@ -1,8 +1,8 @@
 // Who may log in, at which port.
 import server/scenarios { connect_to }
 import ./scenes {
-  log_in, log_in_office, login_line, office_port, queued, send, start_with_wholesalers, token,
-  with_server,
+  ask, log_in, log_in_office, login_line, office_port, queued, send, start_with_tokens,
+  start_with_wholesalers, token, with_server,
 }
 
 with scenarios
@@ -56,5 +56,22 @@ test "a wholesaler whose token is removed is shut out at the next start, and its
     expect log_in("bo", 1, 1) == ["WELCOME 1 1"]
     log_in_office()
     expect queued() == ["1 ann 1 ORDER roses"]
+  })
+}
+
+test "a removed wholesaler's orders can be answered once its name has a new token" {
+  with_server(() => {
+    _ = log_in("ann", 1, 1)
+    _ = send("ann", ["NEW 1 ORDER 400 roses"])
+    start_with_wholesalers(["bo"])
+    log_in_office()
+    expect ask("SEND ann k DECLINE 1 no") == ["REFUSED unknown-wholesaler"]
+
+    start_with_tokens([("ann", token("new")), ("bo", token("bo"))])
+    log_in_office()
+    expect ask("OPEN ann 0") == ["ORDERS 1", "1 unanswered ORDER 400 roses"]
+    expect ask("SEND ann k DECLINE 1 no") == ["SENT 1"]
+    expect log_in("ann", 2, 1) == ["BYE denied", "(closed)"]
+    expect log_in("new", 2, 1) == ["WELCOME 2 2"]
   })
 }

@@ -29,6 +29,28 @@ test "a message that's sent again under its key keeps its number" {
   })
 }
 
+test "a retry may write its offer's time another way, and the wholesaler gets it once, in UTC" {
+  with_server(() => {
+    _ = log_in("ann", 1, 1)
+    log_in_office()
+    expect ask("SEND ann k OFFER 2999-01-01T01:00:00+01:00 tulips") == ["SENT 1"]
+    expect ask("SEND ann k OFFER 2999-01-01T00:00:00Z tulips") == ["SENT 1"]
+    expect send("ann", []) == ["NEW 1 OFFER 2999-01-01T00:00:00.000Z tulips"]
+  })
+}
+
+test "a key may have 64 bytes, however few characters that is, and a longer one uses no number" {
+  with_server(() => {
+    key = "é".repeat(32)
+    log_in_office()
+    expect ask("SEND ann {key} ORDER buckets") == ["SENT 1"]
+    expect ask("SEND ann {key}x ORDER buckets") == ["BYE malformed", "(closed)"]
+
+    log_in_office()
+    expect ask("SEND ann k ORDER buckets") == ["SENT 2"]
+  })
+}
+
 test "a message that can't be journaled gets no number" {
   with_server(() => {
     log_in_office()

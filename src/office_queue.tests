@@ -245,6 +245,22 @@ test "an empty fetch counts as a connection's latest, and a refused one doesn't"
   })
 }
 
+test "other commands don't replace a connection's latest fetch, and an ACK closes no order" {
+  with_server(() => {
+    _ = log_in("ann", 1, 1)
+    _ = send("ann", ["NEW 1 ORDER 400 roses"])
+    log_in_office()
+    expect ask("FETCH 0 ann") == ["ITEMS 1", roses]
+    expect ask("OPEN bo 0") == ["ORDERS 0"]
+    expect ask("SESSIONS") == ["SESSIONS 2", "ann online 1 0 0 0", "bo offline 0 0 0 0"]
+    expect ask("SEND ann k CONFIRM 1 yes") == ["SENT 1"]
+
+    expect ask("ACK 1") == ["ACKED 1"]
+    expect ask("FETCH 0") == ["ITEMS 0"]
+    expect ask("OPEN ann 0") == ["ORDERS 1", "1 confirmed ORDER 400 roses"]
+  })
+}
+
 test "a desk that reconnects is refused until it fetches, even if another has taken that item" {
   with_desks(() => {
     queue_four()

@@ -1,7 +1,9 @@
 // What the server does with the numbers that a wholesaler sends.
 import tasks
 import server/scenarios { wait }
-import ./scenes { log_in, log_in_office, offer, post, queued, restart_after, send, with_server }
+import ./scenes {
+  ask, log_in, log_in_office, offer, post, queued, restart_after, send, with_server,
+}
 
 with scenarios
 
@@ -25,6 +27,19 @@ test "a repeat that differs from its original ends the session, and the original
     expect send("ann", ["NEW 1 ORDER a", "REPEAT 1 ORDER b"]) == ["BYE conflict 1", "(closed)"]
     log_in_office()
     expect queued() == ["1 ann 1 ORDER a"]
+  })
+}
+
+test "an offer's repeat has to name the same moment, however it's written" {
+  with_server(() => {
+    _ = log_in("ann", 1, 1)
+    expect send("ann", ["NEW 1 OFFER 2001-01-01T01:00:00+01:00 crates"]) == []
+    expect send("ann", ["REPEAT 1 OFFER 2001-01-01T00:00:00Z crates"]) == []
+    expect send("ann", ["REPEAT 1 OFFER 2001-01-01T01:00:00Z crates"])
+      == ["BYE conflict 1", "(closed)"]
+
+    log_in_office()
+    expect ask("FETCH 0") == ["ITEMS 1", "1 ann 1 OFFER 2001-01-01T00:00:00.000Z crates"]
   })
 }
 

@@ -1,7 +1,10 @@
 // What becomes of a connection once its wholesaler logs in on another.
 import tasks
 import server/scenarios { set_disk_fault, wait, write_bytes }
-import ./scenes { log_in, log_in_office, log_in_on, login_line, post, queued, send, with_server }
+import ./scenes {
+  log_in, log_in_office, log_in_on, login_line, post, queued, send, start_with_tokens, token,
+  with_server,
+}
 
 with scenarios
 
@@ -16,6 +19,19 @@ test "a second login takes over the session, unless it's refused" {
     expect send("ann", []) == ["BYE replaced", "(closed)"]
     post("ann", "ORDER buckets")
     expect send("second", []) == ["NEW 1 ORDER buckets"]
+  })
+}
+
+test "a name's two tokens share one session, and one takes over from the other" {
+  with_server(autostart: false, () => {
+    start_with_tokens([("ann", token("first")), ("ann", token("second")), ("bo", token("bo"))])
+    expect log_in("first", 1, 1) == ["WELCOME 1 1"]
+    expect send("first", ["NEW 1 ORDER 400 roses"]) == []
+    expect log_in("second", 1, 1) == ["BYE too-low 2", "(closed)"]
+    expect send("first", []) == []
+
+    expect log_in("second", 2, 1) == ["WELCOME 1 2"]
+    expect send("first", []) == ["BYE replaced", "(closed)"]
   })
 }
 
