@@ -113,90 +113,19 @@ pub spec fn State.is_waiting(self, id: Int) -> Bool {
   @queue.row(id) is some(entry) and id > @acknowledged_for(entry.wholesaler)
 }
 
+// ## The rules for every change
+
 pub State is saved_state.Stored {
-  // This runs after every change, and nothing is saved if a rule is broken.
+  // This runs after every change, and nothing is saved if a rule is broken. That goes for
+  // `keeps_rule` and `guard_rule` alike. But `keeps_rule` has a result, and a `proved require` of
+  // it has the prover show that no change can break the rule. So use that pair if the proof
+  // succeeds.
   fn rules(before: State, after: State, edit tx: saved_state.Tx) {
-    numbers_rise = after.sessions.all_changes(before.sessions, (wholesaler, _, _) => {
-      after.session(wholesaler).next_out >= before.session(wholesaler).next_out
-        and after.next_in(wholesaler) >= before.next_in(wholesaler)
-    })
-
-    tx.guard_rule("a session's numbers never go back", numbers_rise)
-
-    receipts_hold = after.sessions.all_changes(before.sessions, (wholesaler, _, _) => {
-      was = before.session(wholesaler)
-      receipt = after.session(wholesaler).receipt
-      receipt == was.receipt or was.receipt < receipt <= was.max_in()
-    })
-
-    kept_receipts_hold =
-      tx.keeps_rule("a receipt only moves forward, over what's been sent", receipts_hold)
-    proved require kept_receipts_hold
-
-    sent_stay_sent = after.sessions.all_changes(before.sessions, (wholesaler, _, _) => {
-      after.session(wholesaler).max_in() >= before.session(wholesaler).max_in()
-    })
-
-    kept_sent_stay_sent = tx.keeps_rule("an `in` never becomes too high", sent_stay_sent)
-    proved require kept_sent_stay_sent
-
-    used_stay_used = after.sessions.all_changes(before.sessions, (wholesaler, _, _) => {
-      after.session(wholesaler).first_unused() >= before.session(wholesaler).first_unused()
-    })
-
-    kept_used_stay_used = tx.keeps_rule("the first unused number never goes back", used_stay_used)
-    proved require kept_used_stay_used
-
-    history_is_fixed = after.sent.all_old_rows(before.sent, _ => false)
-      and after.sent_keys.all_old_rows(before.sent_keys, _ => false)
-      and after.received.all_old_rows(before.received, _ => false)
-      and after.queue.all_old_rows(before.queue, _ => false)
-      and after.answers.all_old_rows(before.answers, _ => false)
-    kept_history_is_fixed =
-      tx.keeps_rule("what's journaled or queued is never changed or removed", history_is_fixed)
-    proved require kept_history_is_fixed
-
-    // Between them, the next three keep each wholesaler's part of the queue equal to its journal,
-    // up to the first number that's missing.
-    is_in_time = after.received.all_changes(before.received, ((wholesaler, number), _, _) => {
-      number >= before.next_in(wholesaler)
-    })
-
-    tx.guard_rule("no message is journaled after its turn has passed", is_in_time)
-
-    is_in_turn = after.queue.all_new_values(
-      before.queue,
-      entry => entry,
-      entry => {
-        before.next_in(entry.wholesaler) <= entry.number < after.next_in(entry.wholesaler)
-      },
-    )
-    tx.guard_rule("a message is only queued as its turn comes", is_in_turn)
-
-    all_are_queued = after.sessions.all_changes(before.sessions, (wholesaler, _, _) => {
-      queues_what_fell_due(before, after, wholesaler)
-    })
-
-    tx.guard_rule("the messages whose turn has come are queued once, in order", all_are_queued)
-
-    is_only_answer = after.sent.all_changes(before.sent, ((wholesaler, number), _, message) => {
-      if message?.answered_order() is some(order) {
-        not before.answers.has((wholesaler, order))
-          and after.answers.get((wholesaler, order)) == some(number)
-      } else {
-        true
-      }
-    })
-
-    kept_is_only_answer = tx.keeps_rule("an order is never given a second answer", is_only_answer)
-    proved require kept_is_only_answer
-
-    is_in_queue = before.acknowledged() <= after.acknowledged() <= after.queue.size()
-      and after.progress_by_name.all_changes(before.progress_by_name, (name, _, _) => {
-        before.acknowledged_for(name) <= after.acknowledged_for(name) <= after.queue.size()
-      })
-
-    tx.guard_rule("acknowledgments only move forward, over what's been queued", is_in_queue)
+    session_rules(before, after, edit tx)
+    history_rule(before, after, edit tx)
+    queue_rules(before, after, edit tx)
+    answer_rule(before, after, edit tx)
+    acknowledgment_rule(before, after, edit tx)
 
     // These never run. Only tests may skip their proof, as package.stet says.
     if not tx.skips_proof {
@@ -211,6 +140,79 @@ pub State is saved_state.Stored {
   }
 }
 
+// The functions that have a `proved require` are `inline`, so that it's proved of each change.
+inline fn session_rules(before: State, after: State, edit tx: saved_state.Tx) {
+  numbers_rise = after.sessions.all_changes(before.sessions, (wholesaler, _, _) => {
+    after.session(wholesaler).next_out >= before.session(wholesaler).next_out
+      and after.next_in(wholesaler) >= before.next_in(wholesaler)
+  })
+
+  kept_numbers_rise = tx.keeps_rule("a session's numbers never go back", numbers_rise)
+  proved require kept_numbers_rise
+
+  receipts_hold = after.sessions.all_changes(before.sessions, (wholesaler, _, _) => {
+    was = before.session(wholesaler)
+    receipt = after.session(wholesaler).receipt
+    receipt == was.receipt or was.receipt < receipt <= was.max_in()
+  })
+
+  kept_receipts_hold =
+    tx.keeps_rule("a receipt only moves forward, over what's been sent", receipts_hold)
+  proved require kept_receipts_hold
+
+  max_in_rises = after.sessions.all_changes(before.sessions, (wholesaler, _, _) => {
+    after.session(wholesaler).max_in() >= before.session(wholesaler).max_in()
+  })
+
+  kept_max_in_rises = tx.keeps_rule("an `in` never becomes too high", max_in_rises)
+  proved require kept_max_in_rises
+
+  first_unused_rises = after.sessions.all_changes(before.sessions, (wholesaler, _, _) => {
+    after.session(wholesaler).first_unused() >= before.session(wholesaler).first_unused()
+  })
+
+  kept_first_unused_rises =
+    tx.keeps_rule("the first unused number never goes back", first_unused_rises)
+  proved require kept_first_unused_rises
+}
+
+inline fn history_rule(before: State, after: State, edit tx: saved_state.Tx) {
+  history_is_fixed = after.sent.all_old_rows(before.sent, _ => false)
+    and after.sent_keys.all_old_rows(before.sent_keys, _ => false)
+    and after.received.all_old_rows(before.received, _ => false)
+    and after.queue.all_old_rows(before.queue, _ => false)
+    and after.answers.all_old_rows(before.answers, _ => false)
+  kept_history_is_fixed =
+    tx.keeps_rule("what's journaled or queued is never changed or removed", history_is_fixed)
+  proved require kept_history_is_fixed
+}
+
+// Between them, these keep each wholesaler's part of the queue equal to its journal, up to the
+// first number that's missing. They're only guarded, since the changes' claims don't say enough to
+// prove them. What's proved in their place is that every change keeps `has_sound_queue`.
+fn queue_rules(before: State, after: State, edit tx: saved_state.Tx) {
+  is_in_time = after.received.all_changes(before.received, ((wholesaler, number), _, _) => {
+    number >= before.next_in(wholesaler)
+  })
+
+  tx.guard_rule("no message is journaled after its turn has passed", is_in_time)
+
+  is_in_turn = after.queue.all_new_values(
+    before.queue,
+    entry => entry,
+    entry => {
+      before.next_in(entry.wholesaler) <= entry.number < after.next_in(entry.wholesaler)
+    },
+  )
+  tx.guard_rule("a message is only queued as its turn comes", is_in_turn)
+
+  all_are_queued = after.sessions.all_changes(before.sessions, (wholesaler, _, _) => {
+    queues_what_fell_due(before, after, wholesaler)
+  })
+
+  tx.guard_rule("the messages whose turn has come are queued once, in order", all_are_queued)
+}
+
 fn queues_what_fell_due(before: State, after: State, wholesaler: Text) -> Bool {
   queued = after.queue.all()
     .after(before.queue.size())
@@ -220,6 +222,31 @@ fn queues_what_fell_due(before: State, after: State, wholesaler: Text) -> Bool {
     .from((wholesaler, before.next_in(wholesaler)))
     .before((wholesaler, after.next_in(wholesaler)))
   queued.map(entry => entry.number) == due.keys().map(key => key.1)
+}
+
+inline fn answer_rule(before: State, after: State, edit tx: saved_state.Tx) {
+  is_only_answer = after.sent.all_changes(before.sent, ((wholesaler, number), _, message) => {
+    if message?.answered_order() is some(order) {
+      not before.answers.has((wholesaler, order))
+        and after.answers.get((wholesaler, order)) == some(number)
+    } else {
+      true
+    }
+  })
+
+  kept_is_only_answer = tx.keeps_rule("an order is never given a second answer", is_only_answer)
+  proved require kept_is_only_answer
+}
+
+// This is only guarded. A proof starts from any stored rows at all, and in those an acknowledgment
+// could already be past the queue's end.
+fn acknowledgment_rule(before: State, after: State, edit tx: saved_state.Tx) {
+  is_in_queue = before.acknowledged() <= after.acknowledged() <= after.queue.size()
+    and after.progress_by_name.all_changes(before.progress_by_name, (name, _, _) => {
+      before.acknowledged_for(name) <= after.acknowledged_for(name) <= after.queue.size()
+    })
+
+  tx.guard_rule("acknowledgments only move forward, over what's been queued", is_in_queue)
 }
 
 // ## What's true of every saved state
