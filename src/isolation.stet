@@ -47,14 +47,14 @@ pub fn tickets_agree(a: State, b: State, ticket: Ticket) -> Bool fails nothing {
   answer(() => ticket.session(a)) == answer(() => ticket.session(b))
 }
 
-// **An announcement is saved or refused alike.**
-pub fn announcements_agree(edit a: State, edit b: State, ticket: Ticket, theirs: Position) -> Bool
+// **A heartbeat is saved or refused alike.**
+pub fn heartbeats_agree(edit a: State, edit b: State, ticket: Ticket, theirs: Position) -> Bool
     fails nothing {
   proved require are_alike_for(a, b, ticket.wholesaler)
   claim result and are_alike_for(a, b, ticket.wholesaler)
 
-  answer(() => login.announce(edit a, ticket, theirs))
-    == answer(() => login.announce(edit b, ticket, theirs))
+  answer(() => login.record_heartbeat(edit a, ticket, theirs))
+    == answer(() => login.record_heartbeat(edit b, ticket, theirs))
 }
 
 // **Unsent messages are released alike.**

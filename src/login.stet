@@ -16,6 +16,7 @@ pub spec fn Ticket.is_current(self, state: State) -> Bool {
   state.session(@wholesaler).logins == @login
 }
 
+// Fails if a later login has taken over.
 pub fn Ticket.session(self, state: State) -> Session {
   claim if @is_current(state) {
     succeeds and result == state.session(@wholesaler)
@@ -27,6 +28,9 @@ pub fn Ticket.session(self, state: State) -> Session {
   if session.logins != @login { fail Ending.replaced }
   session
 }
+
+// The check for a takeover, where the session itself isn't needed.
+pub inline fn Ticket.fail_if_replaced(self, state: State) { _ = @session(state) }
 
 // Whether the wholesaler is past every number that it has used, though not too far past, and has
 // seen no unsent one.
@@ -120,10 +124,11 @@ pub fn log_in(edit state: State, wholesaler: Str, theirs: Position) -> (Ticket, 
 }
 
 // Saves a heartbeat's `out` and `in`, and returns the session as it then is.
-pub fn announce(edit state: State, ticket: Ticket, theirs: Position) -> Session {
+pub fn record_heartbeat(edit state: State, ticket: Ticket, theirs: Position) -> Session {
   spec was = (old state).session(ticket.wholesaler)
 
-  // **Only the latest login can announce, and only possible numbers.** A refusal changes nothing.
+  // **Only the latest login's heartbeat counts, and only with possible numbers.** A refusal changes
+  // nothing.
   claim succeeds == (ticket.is_current(old state) and is_possible(theirs, was))
   claim if fails { identical(state, old state) }
 

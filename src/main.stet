@@ -37,7 +37,7 @@ claim never uses orders.list_open except [office.talk]
 claim never uses summary.summarize except [office.talk]
 
 // **Messages only come in where the connection's login is checked.**
-claim never uses incoming.receive except [wholesaler.Link.receive]
+claim never uses incoming.receive except [wholesaler.Link.save_frames]
 
 // **No change is made where an unreadable row would stop its connection, or the server.**
 claim never uses saved_state.Database.change except [changes.save]

@@ -1,4 +1,7 @@
 // Which wholesalers are online. It isn't saved, since no connection outlasts the server.
+//
+// `SESSIONS` shows it, and it also bears on logins. A message that's numbered while its wholesaler
+// is offline is remembered as unsent, and a login that counts it is refused as too high.
 import ./login { Ticket }
 
 pub shared port Presence = Roster { enter, leave, is_online }

@@ -38,10 +38,11 @@ unique type Link {
 }
 
 pub fn talk(edit connection: Connection, tokens: config.Tokens) {
-  // **A connection only acts for the owner of its token.**
+  // **A connection only acts for the owner of its token.** The prover doesn't follow calls all the
+  // way down, so `log_in`, `trade`, `ask_for_missing` and `send` each claim their own part of this.
   claim before login.log_in(_, name, _) { is_signed_in(name) }
   claim before Ticket.session(ticket, _) { is_signed_in(ticket.wholesaler) }
-  claim before login.announce(_, ticket, _) { is_signed_in(ticket.wholesaler) }
+  claim before login.record_heartbeat(_, ticket, _) { is_signed_in(ticket.wholesaler) }
   claim before login.release_unsent(_, ticket) { is_signed_in(ticket.wholesaler) }
   claim before incoming.receive_all(_, name, _) { is_signed_in(name) }
   claim before replay.frames(_, name, _, _, _) { is_signed_in(name) }
@@ -61,6 +62,7 @@ spec fn is_signed_in(name: Str) -> Bool {
 }
 
 fn log_in(edit connection: Connection, tokens: config.Tokens) -> Link {
+  // These are steps toward `talk`'s claims on the token's owner.
   claim before Ticket.session(ticket, _) { is_signed_in(ticket.wholesaler) }
   claim if succeeds { is_signed_in(result.ticket.wholesaler) }
 
@@ -77,8 +79,9 @@ fn log_in(edit connection: Connection, tokens: config.Tokens) -> Link {
 }
 
 fn Link.trade(edit self, edit connection: Connection) {
+  // These are steps toward `talk`'s claims on the token's owner.
   claim before Ticket.session(ticket, _) { ticket.wholesaler == old @ticket.wholesaler }
-  claim before login.announce(_, ticket, _) { ticket.wholesaler == old @ticket.wholesaler }
+  claim before login.record_heartbeat(_, ticket, _) { ticket.wholesaler == old @ticket.wholesaler }
   claim before login.release_unsent(_, ticket) { ticket.wholesaler == old @ticket.wholesaler }
   claim before incoming.receive_all(_, name, _) { name == old @ticket.wholesaler }
   claim before replay.frames(_, name, _, _, _) { name == old @ticket.wholesaler }
@@ -86,11 +89,11 @@ fn Link.trade(edit self, edit connection: Connection) {
   loop {
     @send_page(edit connection)
     line = @next_line(edit connection) else continue
-    @handle(edit connection, protocol.parse_request(line) else fail Ending.malformed)
+    @handle_request(edit connection, protocol.parse_request(line) else fail Ending.malformed)
   }
 }
 
-// ## Receiving
+// ## Requests
 
 // Waits for a line, but returns none as soon as there may be something to send.
 fn Link.next_line(self, edit connection: Connection) -> List<u8>? {
@@ -103,14 +106,17 @@ fn Link.next_line(self, edit connection: Connection) -> List<u8>? {
   connection.read_line_or(max_line_size, news.key, () => news.is_due() or @outbox.has_resends())
 }
 
-fn Link.handle(edit self, edit connection: Connection, request: Request) {
+fn Link.handle_request(edit self, edit connection: Connection, request: Request) {
   // **A heartbeat isn't answered until it has been accepted.**
   claim before Link.send(_, _, _) {
     if request is :heartbeat(position) { Link.accept_heartbeat(theirs: position) returned _ }
   }
 
   match request {
-    :frame(frame) => @handle_batch(edit connection, frame)
+    :frame(first) => {
+      frames = read_batch(edit connection, first)
+      @receive_batch(edit connection, frames)
+    }
     :heartbeat(theirs) => {
       session = @accept_heartbeat(theirs)
       @send(edit connection, "HEARTBEAT {@outbox.next_new} {session.arrivals.next()}\n")
@@ -144,7 +150,7 @@ fn Link.accept_heartbeat(self, theirs: Position) -> Session {
   if not has_new_out and theirs.next_in <= session.receipt { return session }
 
   saved = changes.save((state, _) => {
-    login.announce(edit state, @ticket, theirs)
+    login.record_heartbeat(edit state, @ticket, theirs)
   }) catch error.Error(failure) {
     // Only a receipt may be dropped. The next heartbeat or login gives it again.
     if has_new_out or not is_out_of_room(failure) { fail failure }
@@ -158,22 +164,7 @@ fn Link.accept_heartbeat(self, theirs: Position) -> Session {
 // To the journal, a limit on the size of its file is as good as a full disk.
 fn is_out_of_room(failure: error.Error) -> Bool { failure.cause is :full | :too_large }
 
-fn Link.handle_batch(edit self, edit connection: Connection, first: Frame) {
-  frames = read_batch(edit connection, first)
-  @handle_frames(edit connection, frames) catch error.Error(failure) {
-    if not changes.is_unreadable(failure) { fail failure }
-
-    // Nothing was saved, but the lines before the one that failed still count, and get their
-    // replies.
-    @finish_resends(edit connection)
-    for frame in frames { @handle_frames(edit connection, [frame]) }
-  }
-}
-
-fn Link.handle_frames(edit self, edit connection: Connection, frames: [Frame]) {
-  arrivals = @receive(frames)
-  @ask_for_missing(edit connection, arrivals, @next_unasked, arrivals.end)
-}
+// ## Receiving messages and gaps
 
 // Adds the frames that have already arrived behind the first, so that they share a write to disk.
 fn read_batch(edit connection: Connection, first: Frame) -> List<Frame> {
@@ -189,7 +180,28 @@ fn read_batch(edit connection: Connection, first: Frame) -> List<Frame> {
   frames
 }
 
-fn Link.receive(self, frames: [Frame]) -> Arrivals {
+fn Link.receive_batch(edit self, edit connection: Connection, frames: [Frame]) {
+  @save_and_ask(edit connection, frames) catch error.Error(failure) {
+    if not changes.is_unreadable(failure) { fail failure }
+    @retry_up_to_damaged_row(edit connection, frames)
+  }
+}
+
+// None of the batch was saved, since one of its frames needs a row that can't be read. The lines
+// before that one still count and get their replies, so each frame now has a change of its own.
+fn Link.retry_up_to_damaged_row(edit self, edit connection: Connection, frames: [Frame]) {
+  @finish_resends(edit connection)
+  for frame in frames { @save_and_ask(edit connection, [frame]) }
+}
+
+// Saves the frames, and asks for any numbers that they show to be missing.
+fn Link.save_and_ask(edit self, edit connection: Connection, frames: [Frame]) {
+  arrivals = @save_frames(frames)
+  @ask_for_missing(edit connection, arrivals, @next_unasked, arrivals.end)
+}
+
+// Saves the frames in one change, and returns all that has then arrived.
+fn Link.save_frames(self, frames: [Frame]) -> Arrivals {
   // **A connection that's been replaced can't add to the session.**
   claim before incoming.receive_all(state, name, batch) {
     @ticket.is_current(state) and name == @ticket.wholesaler and batch == frames
@@ -200,7 +212,7 @@ fn Link.receive(self, frames: [Frame]) -> Arrivals {
 
   // The ending comes out as a result, since a failure would discard the good frames before it.
   (ending, session) = changes.save((state, _) => {
-    _ = @ticket.session(state)
+    @ticket.fail_if_replaced(state)
     refusal = incoming.receive_all(edit state, @ticket.wholesaler, frames)
     (refusal, state.session(@ticket.wholesaler))
   })
@@ -217,6 +229,7 @@ fn Link.ask_for_missing(
   start: NextNumber,
   stop: NextNumber,
 ) {
+  // This is a step toward `talk`'s claims on the token's owner, since `send` checks the ticket.
   claim before Ticket.session(ticket, _) { ticket.wholesaler == old @ticket.wholesaler }
 
   requests = arrivals.missing(start, stop).map(span => "RESEND {span.first} {span.last}\n")
@@ -255,7 +268,7 @@ fn Link.send_page(edit self, edit connection: Connection) {
   page = @outbox.next_page(@sendable_session().next_out) else return
   now = Clock.now()
   frames = store.read_state(database.state(), state => {
-    _ = @ticket.session(state)
+    @ticket.fail_if_replaced(state)
     replay.frames(state.sent, @ticket.wholesaler, page.span, page.mark, now)
   })
 
@@ -277,7 +290,10 @@ fn lines_of(frames: [Frame]) -> Text { frames.map(frame => frame.line()).join(""
 // Gives up if the wholesaler logs in again while this waits for it to read. Otherwise one
 // wholesaler's stalled connections could take every slot.
 fn Link.send(self, edit connection: Connection, lines: Str) {
+  // This is a step toward `talk`'s claims on the token's owner, for the check for a takeover.
   claim before Ticket.session(ticket, _) { ticket.wholesaler == @ticket.wholesaler }
+
+  // The lines are written once, as they were given.
   claim before Connection.send_while_reading(_, bytes, _) { bytes == lines.bytes }
   claim if succeeds { Connection.send_while_reading returned _ }
   claim Connection.send_while_reading.calls.size <= 1
@@ -292,6 +308,6 @@ fn Link.send(self, edit connection: Connection, lines: Str) {
 // It sleeps first, so that a connection that's been replaced can still be told so.
 fn wait_for_takeover(ticket: Ticket) {
   while tasks.sleep(takeover_check_interval) is :woke {
-    _ = ticket.session(database.state()) catch _ { return }
+    ticket.fail_if_replaced(database.state()) catch _ { return }
   }
 }
