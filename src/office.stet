@@ -5,6 +5,7 @@ import server/store
 import ./changes
 import ./connections { max_line_size }
 import ./endings { Ending }
+import ./messages { Message }
 import ./office_queue { Item, Scope, Shown }
 import ./orders
 import ./outgoing { SendKey }
@@ -68,45 +69,39 @@ fn run(
     command is :open(asked, cursor) and name == asked and after == cursor
   }
 
+  if command.wholesaler() is some(name) and not wholesalers.has(name) {
+    fail Refusal.unknown_wholesaler
+  }
+
   match command {
-    :send(wholesaler, key, message) => {
-      if not wholesalers.has(wholesaler) { fail Refusal.unknown_wholesaler }
-      is_online = Presence.is_online(wholesaler)
-      number = changes.save((state, _) => {
-        outgoing.post(edit state, wholesaler, key, message, is_online)
-      })
-
-      "SENT {number}\n"
-    }
-    :fetch(wait, scope) => {
-      if scope is :only(name) and not wholesalers.has(name) { fail Refusal.unknown_wholesaler }
-      items = wait_for_items(edit connection, scope, 1s * wait)
-      shown = Shown(scope, items)
-      "ITEMS {items.size}\n{items.map(item => item.line()).join("")}"
-    }
-    :acknowledge(id) => {
-      changes.save((state, tx) => {
-        tx.allow_when_full()  // Or a full disk would hide every item past the first page.
-        office_queue.acknowledge(edit state, id, shown)
-      })
-
-      "ACKED {id}\n"
-    }
-    :open(wholesaler, after) => {
-      if not wholesalers.has(wholesaler) { fail Refusal.unknown_wholesaler }
-      open = store.read_state(database.state(), state => orders.list_open(state, wholesaler, after))
-      "ORDERS {open.size}\n{open.map(order => order.line()).join("")}"
-    }
-    :sessions => {
-      summaries = store.read_state(database.state(), state => {
-        wholesalers.map(name => summary.summarize(state, name))
-      })
-
-      lines = summaries.map(it => it.line(Presence.is_online(it.wholesaler)))
-      "SESSIONS {lines.size}\n{lines.join("")}"
-    }
+    :send(wholesaler, key, message) => run_send(wholesaler, key, message)
+    :fetch(wait, scope) => run_fetch(edit connection, scope, 1s * wait, edit shown)
+    :acknowledge(id) => run_acknowledge(id, shown)
+    :open(wholesaler, after) => run_open(wholesaler, after)
+    :sessions => run_sessions(wholesalers)
     :logout => fail Ending.logout
   }
+}
+
+// ## The commands
+// Each returns its reply.
+
+fn run_send(wholesaler: Text, key: SendKey, message: Message) -> Text {
+  is_online = Presence.is_online(wholesaler)
+  number =
+    changes.save((state, _) => outgoing.post(edit state, wholesaler, key, message, is_online))
+  "SENT {number}\n"
+}
+
+fn run_fetch(
+  edit connection: Connection,
+  scope: Scope,
+  timeout: Duration,
+  edit shown: Shown,
+) -> Text {
+  items = wait_for_items(edit connection, scope, timeout)
+  shown = Shown(scope, items)
+  counted_reply("ITEMS", items.map(item => item.line()))
 }
 
 // The office's next command ends the wait, and so does a shutdown.
@@ -132,3 +127,27 @@ fn wait_for_items(edit connection: Connection, scope: Scope, timeout: Duration) 
       connection.wait_for_input_or(news.key, time_left, () => news.is_due()) is :condition_met
   }
 }
+
+fn run_acknowledge(id: Size, shown: Shown) -> Text {
+  changes.save((state, tx) => {
+    tx.allow_when_full()  // Or a full disk would hide every item past the first page.
+    office_queue.acknowledge(edit state, id, shown)
+  })
+
+  "ACKED {id}\n"
+}
+
+fn run_open(wholesaler: Text, after: Int) -> Text {
+  open = store.read_state(database.state(), state => orders.list_open(state, wholesaler, after))
+  counted_reply("ORDERS", open.map(order => order.line()))
+}
+
+fn run_sessions(wholesalers: [Text]) -> Text {
+  summaries = store.read_state(database.state(), state => {
+    wholesalers.map(name => summary.summarize(state, name))
+  })
+
+  counted_reply("SESSIONS", summaries.map(it => it.line(Presence.is_online(it.wholesaler))))
+}
+
+fn counted_reply(heading: Str, lines: [Text]) -> Text { "{heading} {lines.size}\n{lines.join("")}" }

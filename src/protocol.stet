@@ -45,6 +45,14 @@ pub type Command =
   | sessions
   | logout
 
+// The wholesaler that the command names, if any.
+pub fn Command.wholesaler(self) -> Str? {
+  match self {
+    :send(name, _, _) | :fetch(_, :only(name)) | :open(name, _) => name
+    :fetch(_, :everyone) | :acknowledge(_) | :sessions | :logout => none
+  }
+}
+
 // Returns the token.
 pub fn parse_office_login(line: [u8]) -> Text? {
   ["LOGIN", token] = (try split(line))[..] else return none
