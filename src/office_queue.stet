@@ -48,8 +48,8 @@ pub fn fetch(state: State, scope: Scope) -> List<Item> {
   }
 
   rows = match scope {
-    :everyone => oldest_waiting(state)
-    :only(wholesaler) => rows_of(state, oldest_ids_of(state, wholesaler, Int.max_value()))
+    :everyone => quick_page(state) else rows_of(state, fallback_ids(state))
+    :only(wholesaler) => rows_of(state, one_wholesalers_ids(state, wholesaler, Int.max_value()))
   }
 
   rows.map(((id, entry)) => {
@@ -59,28 +59,29 @@ pub fn fetch(state: State, scope: Scope) -> List<Item> {
   })
 }
 
-fn oldest_waiting(state: State) -> List<(Int, Entry)> {
-  claim every (id, entry) in result { state.queue.row(id) == some(entry) }
-  claim result.size <= page_size and every i in 1..result.size { result[i - 1].0 < result[i].0 }
+// The quick way to a page of everyone's waiting items, straight from the head of the queue. Returns
+// none if items that were acknowledged by name leave it short, since walking further could mean
+// passing every one of those.
+fn quick_page(state: State) -> List<(Int, Entry)>? {
+  spec page = result else []
+
+  claim every (id, entry) in page { state.queue.row(id) == some(entry) }
+  claim page.size <= page_size and every i in 1..page.size { page[i - 1].0 < page[i].0 }
   claim if state.has_sound_index() {
-    every row in result { state.is_waiting(row.0) }
+    every row in page { state.is_waiting(row.0) }
   }
 
-  claim if state.has_sound_index() {
+  claim if state.has_sound_index() and result is not none {
     every id: Int {
       if state.is_waiting(id) {
-        result.any(row => row.0 == id)
-          or (result.size == page_size and result[page_size - 1].0 < id)
+        page.any(row => row.0 == id) or (page.size == page_size and page[page_size - 1].0 < id)
       }
     }
   }
 
   rows = state.queue.all().after(state.acknowledged()).limit(page_size).to_list()
   waiting = rows.filter(((id, entry)) => id > state.acknowledged_for(entry.wholesaler))
-  if rows.size < page_size or waiting.size == page_size { return waiting }
-
-  // Walking further could mean passing every item that has been acknowledged by name.
-  rows_of(state, oldest_ids(state))
+  if rows.size < page_size or waiting.size == page_size { waiting } else { none }
 }
 
 fn rows_of(state: State, ids: [Int]) -> List<(Int, Entry)> {
@@ -92,8 +93,9 @@ fn rows_of(state: State, ids: [Int]) -> List<(Int, Entry)> {
   ids.map(id => (id, state.queue.get(id) else panic("every indexed id is in the queue")))
 }
 
-// A page of everyone's waiting ids, made from each wholesaler's own.
-fn oldest_ids(state: State) -> List<Int> {
+// A page of everyone's waiting ids, merged from each wholesaler's own, for when `quick_page` has
+// none.
+fn fallback_ids(state: State) -> List<Int> {
   claim is_page(result)
   claim if state.has_sound_index() {
     every id in result { state.is_waiting(id) }
@@ -110,23 +112,23 @@ fn oldest_ids(state: State) -> List<Int> {
   for at, wholesaler in names {
     invariant every name in names[..at] {
       every id: Int {
-        if is_listed(state, name, id) { accounts_for(ids, id) }
+        if is_waiting_in_index(state, name, id) { accounts_for(ids, id) }
       }
     }
 
     last_id = if ids.size == page_size { ids[page_size - 1] } else { Int.max_value() }
-    ids = merge(ids, oldest_ids_of(state, wholesaler, last_id))
+    ids = merge(ids, one_wholesalers_ids(state, wholesaler, last_id))
   }
 
   ids
 }
 
 // A page of one wholesaler's waiting ids, up to and including `last_id`.
-fn oldest_ids_of(state: State, wholesaler: Text, last_id: Int) -> List<Int> {
+fn one_wholesalers_ids(state: State, wholesaler: Text, last_id: Int) -> List<Int> {
   claim is_page(result)
-  claim every id in result { is_listed(state, wholesaler, id) }
+  claim every id in result { is_waiting_in_index(state, wholesaler, id) }
   claim every id: Int {
-    if id <= last_id and is_listed(state, wholesaler, id) { accounts_for(result, id) }
+    if id <= last_id and is_waiting_in_index(state, wholesaler, id) { accounts_for(result, id) }
   }
 
   keys = state.queue_by_name.all()
@@ -179,7 +181,7 @@ spec fn accounts_for(page: [Int], id: Int) -> Bool {
 }
 
 // Whether `queue_by_name` has this id under the wholesaler, past what's been acknowledged.
-spec fn is_listed(state: State, wholesaler: Text, id: Int) -> Bool {
+spec fn is_waiting_in_index(state: State, wholesaler: Text, id: Int) -> Bool {
   state.queue_by_name.row((wholesaler, id)) is not none and id > state.acknowledged_for(wholesaler)
 }
 

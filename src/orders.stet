@@ -66,11 +66,14 @@ pub fn list_open(state: State, wholesaler: Text, after: Int) -> List<OpenOrder> 
 }
 
 fn open_numbers(state: State, wholesaler: Text, after: Int) -> List<Int> {
-  claim every number in result { number > after and is_listed(state, wholesaler, number) }
+  claim every number in result {
+    number > after and is_open_in_tables(state, wholesaler, number)
+  }
+
   claim every i in 1..result.size { result[i - 1] < result[i] }
   claim result.size <= page_size
   claim every number: Int {
-    if number > after and is_listed(state, wholesaler, number) {
+    if number > after and is_open_in_tables(state, wholesaler, number) {
       result.has(number) or (result.size == page_size and result[page_size - 1] < number)
     }
   }
@@ -79,7 +82,10 @@ fn open_numbers(state: State, wholesaler: Text, after: Int) -> List<Int> {
   var found = List<Int>()
   for row in state.open_orders.all().under(wholesaler).after((wholesaler, after)) {
     invariant found.size < page_size
-    invariant every number in found { number > after and is_listed(state, wholesaler, number) }
+    invariant every number in found {
+      number > after and is_open_in_tables(state, wholesaler, number)
+    }
+
     invariant every i in 1..found.size { found[i - 1] < found[i] }
     invariant every key: (Text, Int) {
       if _rest.rows_left().get(key) is not none {
@@ -91,7 +97,7 @@ fn open_numbers(state: State, wholesaler: Text, after: Int) -> List<Int> {
     }
 
     invariant every number: Int {
-      if number > after and is_listed(state, wholesaler, number) {
+      if number > after and is_open_in_tables(state, wholesaler, number) {
         found.has(number) or _rest.rows_left().get((wholesaler, number)) is not none
       }
     }
@@ -105,7 +111,7 @@ fn open_numbers(state: State, wholesaler: Text, after: Int) -> List<Int> {
 }
 
 // Whether the order is in `open_orders`, and isn't just waiting to be swept.
-spec fn is_listed(state: State, wholesaler: Text, order: Int) -> Bool {
+spec fn is_open_in_tables(state: State, wholesaler: Text, order: Int) -> Bool {
   state.open_orders.row((wholesaler, order)) is not none
     and if state.answers.row((wholesaler, order)) is some(answer) {
       answer >= state.session(wholesaler).receipt

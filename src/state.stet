@@ -376,12 +376,12 @@ pub spec fn State.has_sound_answers(self) -> Bool {
 pub spec fn State.has_sound_lists(self) -> Bool {
   orders_are_listed = every wholesaler: Text {
     every order: Int {
-      is_listed = @open_orders.row((wholesaler, order)) is not none
+      is_in_open_orders = @open_orders.row((wholesaler, order)) is not none
       if @answers.row((wholesaler, order)) is some(answer) {
-        is_listed == (@open_answers.row((wholesaler, answer)) is not none)
-          and (is_listed or answer < @session(wholesaler).receipt)
+        is_in_open_orders == (@open_answers.row((wholesaler, answer)) is not none)
+          and (is_in_open_orders or answer < @session(wholesaler).receipt)
       } else {
-        is_listed == @has_order(wholesaler, order)
+        is_in_open_orders == @has_order(wholesaler, order)
       }
     }
   }
