@@ -30,7 +30,7 @@ pub fn Ticket.session(self, state: State) -> Session {
 }
 
 // The check for a takeover, where the session itself isn't needed.
-pub inline fn Ticket.fail_if_replaced(self, state: State) { _ = @session(state) }
+pub fn Ticket.fail_if_replaced(self, state: State) { _ = @session(state) }
 
 // Whether the wholesaler is past every number that it has used, though not too far past, and has
 // seen no unsent one.

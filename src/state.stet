@@ -140,8 +140,7 @@ pub State is saved_state.Stored {
   }
 }
 
-// The functions that have a `proved require` are `inline`, so that it's proved of each change.
-inline fn session_rules(before: State, after: State, edit tx: saved_state.Tx) {
+fn session_rules(before: State, after: State, edit tx: saved_state.Tx) {
   numbers_rise = after.sessions.all_changes(before.sessions, (wholesaler, _, _) => {
     after.session(wholesaler).next_out >= before.session(wholesaler).next_out
       and after.next_in(wholesaler) >= before.next_in(wholesaler)
@@ -176,7 +175,7 @@ inline fn session_rules(before: State, after: State, edit tx: saved_state.Tx) {
   proved require kept_first_unused_rises
 }
 
-inline fn history_rule(before: State, after: State, edit tx: saved_state.Tx) {
+fn history_rule(before: State, after: State, edit tx: saved_state.Tx) {
   history_is_fixed = after.sent.all_old_rows(before.sent, _ => false)
     and after.sent_keys.all_old_rows(before.sent_keys, _ => false)
     and after.received.all_old_rows(before.received, _ => false)
@@ -224,7 +223,7 @@ fn queues_what_fell_due(before: State, after: State, wholesaler: Text) -> Bool {
   queued.map(entry => entry.number) == due.keys().map(key => key.1)
 }
 
-inline fn answer_rule(before: State, after: State, edit tx: saved_state.Tx) {
+fn answer_rule(before: State, after: State, edit tx: saved_state.Tx) {
   is_only_answer = after.sent.all_changes(before.sent, ((wholesaler, number), _, message) => {
     if message?.answered_order() is some(order) {
       not before.answers.has((wholesaler, order))
