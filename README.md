@@ -1,86 +1,136 @@
 # Flower order sessions
 
-A TCP server that keeps a numbered, two-way trading session with each of a flower exporter's wholesalers. It journals both directions. After a dropped connection or a restart, each side asks for the numbers that it missed: orders, confirmations and declines are repeated, and expired offers are replaced by gaps. What wholesalers send goes to the office's queue, once each and in session order, and stays there until the office acknowledges it. The server also follows each order until the office has answered it, and its wholesaler has that answer.
+This is a TCP server for a flower exporter that trades offers and orders with wholesalers whose connections drop. Both sides number their messages, and the server keeps them in a journal on disk. After a dropped connection or a restart, each side asks for the numbers that it missed. Orders, confirmations and declines are repeated, and offers that have expired are skipped.
+
+What wholesalers send goes to the queue of the exporter's office, once each and in order, and stays there until the office acknowledges it. The server then follows each order until the office has answered it and its wholesaler has that answer.
+
+It's proved that each order is queued once and in order, that a resend never skips one, and that none is answered twice. Reading and writing the lines, and recovering from crashes, are only tested. [What's proved](#whats-proved) has the whole list.
 
 ## Running it
+Build the server and start it, with one port for wholesalers and one for the office.
 
     stet build
     WHOLESALERS=ann:ann-0123456789abcdef,bo:bo-0123456789abcdef \
     OFFICE_TOKEN=office-0123456789abcdef \
     tmp/main --listen 127.0.0.1:7000 --office 127.0.0.1:7001
 
-WHOLESALERS has a `name:token` pair for each wholesaler. A name may have several tokens, which share its one session and its one line in `SESSIONS`. Make real tokens from 16 random bytes. Every token, the office's too, has to be 16 to 1,024 bytes with no space, or the server exits with code 2 before it listens or touches its data. The journal is kept in the folder that DATA names, or else in `data`. After the first start, set DATA_THERE=1, so that the server won't begin an empty journal if that folder is missing. The server doesn't encrypt, so on a network that you don't trust, put it behind a TLS tunnel.
+That gives tokens to two wholesalers, ann and bo, and to the office. The first start creates an empty journal in the folder `data`.
 
-A wholesaler has one session for good. Its numbers never start again, and its journal is never trimmed. There's no disk quota, so one wholesaler can fill the disk, after which logins, messages and `SEND`s get `BYE down`. The remedy for a runaway wholesaler is to remove its token from WHOLESALERS and restart. What it has already sent stays in the journal and the queue.
+Clients send lines of plain text, so netcat or any other TCP client will do. Connect as the office in a second terminal, and as Ann in a third.
 
-The first start on a journal from before receipts reads it through before it listens, which takes about 10 seconds for each million messages and needs room on the disk. If that's cut short, the next start finishes it. An order's first confirmation is its answer, and none is received until its wholesaler next logs in. Any later confirmations are still resent. A session from before announcements were saved has announced nothing. Take a backup first, since an older build refuses a journal that this one has opened.
+    nc 127.0.0.1 7001    # the office
+    nc 127.0.0.1 7000    # Ann
 
-The first start on a journal from before `FETCH` took a name also goes through its unacknowledged items, at about 5 seconds for each million. That too needs room on the disk, is finished by the next start if it's cut short, and calls for a backup first.
-
-A journal from before logins were checked for unsent messages opens as it is. An older build then refuses it, so take a backup before that upgrade too.
-
-If part of a table file in the journal's `store` folder is damaged or can't be read, a line that needs that part gets `BYE down`, after the replies to the lines before it. The log has the trace of a stopped task with the code `damaged_row`, and names the file. Other trade goes on, but a damaged item is never skipped, so a fetch can't get past it, and in time the store stops saving messages. So keep backups, and put back a sound copy of that file while the server is stopped. The server still starts, unless the store needs that part to open or an upgrade does, and then it exits with code 4.
+**A minute's silence ends a connection,** with `BYE silent`, so read the example through before you connect. Nothing that was saved is lost, and you can connect and log in again. Once Ann has sent her orders, her login is `LOGIN ann-0123456789abcdef 3 3`. To start over, stop the server, remove `data` and start it again.
 
 ## An example
-Ann's connection dropped. Her first order was lost, and meanwhile the office (port 7001) has sent her two messages. `>` marks what a client sends.
+This starts from an empty journal. Type what follows `office>` or `ann>` in that client's terminal. The lines marked `<` are what it gets back.
 
-    > LOGIN office-0123456789abcdef
-    WELCOME
-    > SEND ann k1 OFFER 2027-01-04T06:00:30Z 200 tulips at 0.18
-    SENT 1
-    > SEND ann k2 ORDER 30 empty buckets
-    SENT 2
+Ann is offline, and her first order was lost on its way. Meanwhile the office sends her an order, and an offer that has expired by the time she's back. `k1` and `k2` are keys that make it safe to send them again.
 
-Ann logs in (port 7000), and both directions recover at once. Her second order is held until the first arrives.
+    office> LOGIN office-0123456789abcdef
+    office< WELCOME
+    office> SEND ann k1 OFFER 2001-01-01T06:00:30Z 200 tulips at 0.18
+    office< SENT 1
+    office> SEND ann k2 ORDER 30 empty buckets
+    office< SENT 2
 
-    > LOGIN ann-0123456789abcdef 2 1
-    WELCOME 3 1
-    RESEND 1 1
-    > RESEND 1 2
-    GAP 1 1
-    REPEAT 2 ORDER 30 empty buckets
-    > NEW 2 ORDER 60 lilies
-    > REPEAT 1 ORDER 400 roses
-    > HEARTBEAT 3 3
-    HEARTBEAT 3 3
+Ann logs in, saying that she'll send number 2 next and expects number 1. Each side then asks for what it missed, and a gap takes the expired offer's place. Her second order is held until the first arrives.
 
-The office takes her orders, and confirms one.
+    ann> LOGIN ann-0123456789abcdef 2 1
+    ann< WELCOME 3 1
+    ann< RESEND 1 1
+    ann> RESEND 1 2
+    ann< GAP 1 1
+    ann< REPEAT 2 ORDER 30 empty buckets
+    ann> NEW 2 ORDER 60 lilies
+    ann> REPEAT 1 ORDER 400 roses
+    ann> HEARTBEAT 3 3
+    ann< HEARTBEAT 3 3
 
-    > FETCH 30
-    ITEMS 2
-    1 ann 1 ORDER 400 roses
-    2 ann 2 ORDER 60 lilies
-    > ACK 2
-    ACKED 2
-    > SEND ann k3 CONFIRM 1 on the 07:15 truck
-    SENT 3
+The office takes her orders from its queue, and confirms one.
+
+    office> FETCH 30
+    office< ITEMS 2
+    office< 1 ann 1 ORDER 400 roses
+    office< 2 ann 2 ORDER 60 lilies
+    office> ACK 2
+    office< ACKED 2
+    office> SEND ann k3 CONFIRM 1 on the 07:15 truck
+    office< SENT 3
 
 It has no lilies, so it declines the other. Both orders stay open, since Ann may not have the answers, and neither can be answered again.
 
-    > SEND ann k4 DECLINE 2 sold out
-    SENT 4
-    > SEND ann k5 CONFIRM 2 on the next truck
-    REFUSED already-answered 4
-    > OPEN ann 0
-    ORDERS 2
-    1 confirmed ORDER 400 roses
-    2 declined ORDER 60 lilies
-    > SESSIONS
-    SESSIONS 2
-    ann online 0 2 0 0
-    bo offline 0 0 0 0
+    office> SEND ann k4 DECLINE 2 sold out
+    office< SENT 4
+    office> SEND ann k5 CONFIRM 2 on the next truck
+    office< REFUSED already-answered 4
+    office> OPEN ann 0
+    office< ORDERS 2
+    office< 1 confirmed ORDER 400 roses
+    office< 2 declined ORDER 60 lilies
+    office> SESSIONS
+    office< SESSIONS 2
+    office< ann online 0 2 0 0
+    office< bo offline 0 0 0 0
 
 Ann gets both answers, and her next heartbeat is her receipt for them.
 
-    NEW 3 CONFIRM 1 on the 07:15 truck
-    NEW 4 DECLINE 2 sold out
-    > HEARTBEAT 3 5
-    HEARTBEAT 5 3
+    ann< NEW 3 CONFIRM 1 on the 07:15 truck
+    ann< NEW 4 DECLINE 2 sold out
+    ann> HEARTBEAT 3 5
+    ann< HEARTBEAT 5 3
 
 That closes her orders, and the trucks can leave.
 
-    > OPEN ann 0
-    ORDERS 0
+    office> OPEN ann 0
+    office< ORDERS 0
+
+## Operating it
+
+### Settings
+
+| Variable | Meaning |
+|-|-|
+| WHOLESALERS | A `name:token` pair for each wholesaler, with commas between them. A name may have several tokens, which share its one session and its one line in `SESSIONS` |
+| OFFICE_TOKEN | The office's token |
+| DATA | The journal's folder, which is `data` by default |
+| DATA_THERE | Set it to 1 after the first start, so that the server won't begin an empty journal if that folder is missing |
+
+Make real tokens from 16 random bytes. Every token, the office's too, has to be 16 to 1,024 bytes with no space, or the server exits before it listens or touches its data. The server doesn't encrypt, so on a network that you don't trust, put it behind a TLS tunnel.
+
+### Stopping, and exit codes
+Stop the server with SIGTERM. Its clients get `BYE shutdown`.
+
+| Code | Meaning |
+|-|-|
+| 0 | It was stopped cleanly |
+| 1 | It failed for a reason that isn't below, such as a port that's in use |
+| 2 | An option or a setting is wrong, or DATA_THERE is 1 and the journal is missing |
+| 3 | Another server is using the journal |
+| 4 | The journal is damaged in a part that the start needs |
+
+### Disk space
+A wholesaler has one session for good. Its numbers never start again, and its journal is never trimmed. There's no disk quota, so one wholesaler can fill the disk, after which logins, messages and `SEND`s get `BYE down`. A limit on file size that's lowered under a running server can stop `ACK` too, until it's lifted.
+
+### Shutting a wholesaler out
+To stop a runaway wholesaler, replace its token in WHOLESALERS with a new one that it isn't told, and restart. What it has already sent stays in the journal and the queue. Removing its name shuts it out too, but then its open orders can't be listed or answered until that name has a token again.
+
+### Backups and damage
+**Keep backups at all times,** since only a sound copy mends a damaged file. To take one, copy the journal's folder while the server is stopped.
+
+- A restored backup loses all that came after it, and the message numbers and item ids from that time are used again.
+- If the journal's end is cut off after a kill, as a bad copy might do, the server starts with only a line in its log. What was cut is lost, even if its wholesaler was told that it was saved.
+- If part of a table file in the journal's `store` folder is damaged or can't be read, a line that needs that part gets `BYE down`, after the replies to the lines before it. The log has the trace of a stopped task with the code `damaged_row`, and names the file. Other trade goes on, but a damaged item is never skipped, so a fetch can't get past it, and in time the store stops saving messages. Put back a sound copy of that file while the server is stopped. Until then the server still starts, unless the store needs that part to open or an upgrade does.
+
+### Upgrading
+This build opens any earlier build's journal. Take a backup first, since an older build refuses a journal that this one has opened. Where the first start has work to do, it does that before it listens, and needs room on the disk. If that's cut short, the next start finishes it.
+
+| If the journal is from before | Then |
+|-|-|
+| announcements were saved | Each session has announced nothing, so only its numbers that have arrived count as used |
+| receipts | The first start reads it through, at about 10 seconds for each million messages. An order's first confirmation is its answer, though any later ones are still resent. No answer is received until its wholesaler next logs in |
+| `FETCH` took a name | The first start goes through its unacknowledged items, at about 5 seconds for each million |
 
 ## The protocol
 A line is up to 2,048 bytes of UTF-8, with one space between words, and ends with LF or CR LF. The server discards a line that's cut off before its ending, and a client has to as well, since the start of an order can look like a smaller one. A *message* is one of these, and either side may send any of them:
@@ -119,6 +169,7 @@ The server can only catch one kind of false receipt. If message n is the first t
 Every number below the server's `in` is safely on disk, so a wholesaler can forget those messages. The server holds a message that comes early, and asks for the numbers before it. A wholesaler may write about 8 MB without reading. Beyond that, it has to read as it writes.
 
 ### The office
+The office may have several connections at once, which this page calls *desks*.
 
 | Command | Reply |
 |-|-|
@@ -171,7 +222,7 @@ The proofs cover calls that return, and take the store library's word for how it
 
 These hold after every change, including any kind that's added later.
 - **History.** A journaled message, a `SEND`'s key, an item's id and an order's answer are never altered or removed.
-- **Used numbers.** A session's first unused number never goes back.
+- **Used numbers.** A session's first unused number never goes back, and nor do the server's `out` and `in`.
 - **Once and in order.** Each wholesaler's journaled messages have been queued once and in order, up to the first number that's missing, and nothing else has been queued. The count of the messages that are held beyond that is right.
 - **Each wholesaler's items.** Every unacknowledged item is filed under its own wholesaler's name, and no other.
 - **Sent messages.** The journal has a message for every number that the server has given out, and for no other.
@@ -198,4 +249,8 @@ The compiler checks that each change runs in a task of its own, so that an unrea
 
 A resend, a fetch or an `OPEN` panics, and ends its connection, if a message is missing from the journal. The rules above say that none is, but no single proof rules those panics out.
 
-The rest is only tested: timeouts, refusing an unknown wholesaler, refusing a bad token at the start, the limit on wrong tokens, and acknowledging on a full disk. test/run.stet tries the built server with a full buffer, large resends in both directions, 200 wholesalers at once, resends that are abandoned, more connections than it has room for, a damaged table file, the speed of `OPEN` and `SESSIONS` with 50,000 closed orders, and the speed of both forms of `FETCH` beside 100,000 of another desk's items.
+The rest is only tested: timeouts, refusing an unknown wholesaler, refusing a bad token at the start, the limit on wrong tokens, and acknowledging on a full disk.
+
+Three scripts try the built server. test/run.stet gives it a full buffer, large resends in both directions, 200 wholesalers at once, resends that are abandoned, and more connections than it has room for. test/damage.stet damages a table file. test/speed.stet times `OPEN` and `SESSIONS` with 50,000 closed orders, and both forms of `FETCH` beside 100,000 of another desk's items.
+
+To check all of this, run `stet prove --thorough` and then `stet test --thorough --scripts`. AGENTS.md has a map of the code, and NOTES.md has the rules that must always hold.
