@@ -124,7 +124,7 @@ To stop a runaway wholesaler, replace its token in WHOLESALERS with a new one th
 - If part of a table file in the journal's `store` folder is damaged or can't be read, a line that needs that part gets `BYE down`, after the replies to the lines before it. The log has the trace of a stopped task with the code `damaged_row`, and names the file. Other trade goes on, but a damaged item is never skipped, so a fetch can't get past it, and in time the store stops saving messages. Put back a sound copy of that file while the server is stopped. Until then the server still starts, unless the store needs that part to open or an upgrade does.
 
 ### Upgrading
-This build opens any earlier build's journal. Take a backup first, since an older build refuses a journal that this one has opened. Where the first start has work to do, it does that before it listens, and needs room on the disk. If that's cut short, the next start finishes it.
+This build opens any earlier build's journal, and one that isn't in the table below needs no upgrade. Take a backup first, since an older build may refuse a journal that this one has opened. Where the first start has work to do, it does that before it listens, and needs room on the disk. If that's cut short, the next start finishes it.
 
 | If the journal is from before | Then |
 |-|-|
